@@ -42,8 +42,32 @@ pub type Studio {
   waste_grains: Integer,
   grains_in_black: Integer,  // in one spoonful of freshly ground ink
 }
+  claim @grains_in_black.value() > 0
+  claim 0 <= @ink_ground <= @ink_supplied
+
+  // No dish overflows, and none is lighter than water or darker than black.
+  claim every dish in @dishes { 0 <= dish.spoons <= dish.capacity }
+  claim every dish in @dishes { dish.is_a_gray(@grains_in_black) }
+
+  // A painted stroke has exactly the pigment of one spoonful of its shade, and any other has none.
+  claim every stroke in @strokes {
+    stroke.grains.value() * stroke.shade.parts
+      == if stroke.is_painted { stroke.shade.ink * @grains_in_black.value() } else { 0 }
+  }
+
+  // All the pigment that was ground is in the dishes, on the paper or in the waste jar.
+  claim @waste_grains.value() >= 0
+  claim @dishes.sum(dish => dish.grains.value())
+      + @strokes.sum(stroke => stroke.grains.value())
+      + @waste_grains.value()
+    == @ink_ground * @grains_in_black.value()
 
 pub fn Studio.new(brief: Brief) -> Studio {
+  claim result.ink_supplied == brief.ink and result.ink_ground == 0
+  claim result.dishes.map(dish => dish.capacity) == brief.capacities
+  claim result.strokes.map(stroke => stroke.shade) == brief.shades
+  claim every stroke in result.strokes { not stroke.is_painted }
+
   nothing = Integer.from_int(0)
   Studio {
     dishes: brief.capacities.map(capacity => Dish { capacity, spoons: 0, grains: nothing }),
@@ -56,6 +80,9 @@ pub fn Studio.new(brief: Brief) -> Studio {
 }
 
 pub fn Studio.apply(edit self, move: Move) {
+  claim succeeds == (old self).allows(move)
+  claim if succeeds { @follows(old self, move) } else { identical(self, old self) }
+
   match move {
     :grind(dish, spoons) => @grind(dish, spoons)
     :water(dish, spoons) => @water(dish, spoons)
@@ -80,29 +107,66 @@ fn Studio.water(edit self, dish: Size, spoons: Spoons) {
 }
 
 fn Studio.pour(edit self, from: Size, to: Size, spoons: Spoons) {
+  claim succeeds == (old self).allows(:pour(from, to, spoons))
+  claim if succeeds {
+    @follows(old self, :pour(from, to, spoons))
+  } else {
+    identical(self, old self)
+  }
+
   if from == to { fail Refusal.same_dish }
   @check_holds(from, spoons)
   @check_room(to, spoons)
 
   grains_each = @share_evenly(from)
+  spec split = self
+  proof remainder_is_a_gray(@dishes[from], spoons, grains_each, @grains_in_black)
   @dishes[from].draw(spoons, grains_each)
+  prove @dishes[from].is_a_gray(@grains_in_black)
+  prove @dishes[to].is_a_gray(@grains_in_black)
+  prove 0 <= grains_each.value() * spoons <= spoons * @grains_in_black.value()
   @dishes[to].fill(spoons, grains_each)
+  prove @dishes[to].is_a_gray(@grains_in_black)
+  proof moved_share(old self, split, from, to, spoons, grains_each)
+  proof moved_share(old self, split, from, from, -spoons, grains_each)
 }
 
 fn Studio.paint(edit self, dish: Size) {
+  claim succeeds == (old self).allows(:paint(dish))
+  claim if succeeds { @follows(old self, :paint(dish)) } else { identical(self, old self) }
+
   @check_holds(dish, 1)
   stroke = @stroke_for(dish) else fail Refusal.no_match(dish)
 
+  spec before = self
   grains = @share_evenly(dish)
+  proof spoonful_has_the_shade(
+    before.dishes[dish],
+    before.grains_in_black,
+    @dishes[dish],
+    @grains_in_black,
+    grains,
+    @strokes[stroke].shade,
+  )
+  proof remainder_is_a_gray(@dishes[dish], 1, grains, @grains_in_black)
   @dishes[dish].draw(1, grains)
+  prove @dishes[dish].is_a_gray(@grains_in_black)
   @strokes[stroke] = Stroke { shade: @strokes[stroke].shade, is_painted: true, grains }
 }
 
 fn Studio.discard(edit self, dish: Size, amount: Spoons?) {
+  claim succeeds == (old self).allows(:discard(dish, amount))
+  claim if succeeds {
+    @follows(old self, :discard(dish, amount))
+  } else {
+    identical(self, old self)
+  }
+
   @check_holds(dish, amount else 1)
   spoons = amount else @dishes[dish].spoons
 
   grains_each = @share_evenly(dish)
+  proof remainder_is_a_gray(@dishes[dish], spoons, grains_each, @grains_in_black)
   @dishes[dish].draw(spoons, grains_each)
   @waste_grains = @waste_grains.add(grains_each.mul_int(spoons))
 }
@@ -120,6 +184,11 @@ fn Studio.check_holds(self, dish: Size, spoons: Spoons) {
 // Returns the grains in one spoonful from this dish, after splitting grains if that wouldn't be a
 // whole number.
 fn Studio.share_evenly(edit self, dish: Size) -> Integer {
+  require dish < @dishes.size and @dishes[dish].spoons > 0
+  claim result.value() * @dishes[dish].spoons == @dishes[dish].grains.value()
+  claim 0 <= result.value() <= @grains_in_black.value()
+  claim @is_same_as(old self)
+
   spoons = @dishes[dish].spoons
   grains = @dishes[dish].grains
   share = grains.div_rem_truncated(Integer.from_int(spoons)) else panic("the dish isn't empty")
@@ -130,10 +199,27 @@ fn Studio.share_evenly(edit self, dish: Size) -> Integer {
 }
 
 fn Studio.split_grains(edit self, pieces: Int) {
+  require pieces > 0
+  claim @grains_in_black.value() == old @grains_in_black.value() * pieces
+  claim @is_same_as(old self)
+
   @dishes = @dishes.map(dish => Dish { ..dish, grains: dish.grains.mul_int(pieces) })
   @strokes = @strokes.map(stroke => Stroke { ..stroke, grains: stroke.grains.mul_int(pieces) })
   @waste_grains = @waste_grains.mul_int(pieces)
   @grains_in_black = @grains_in_black.mul_int(pieces)
+
+  proof sum_scaled(
+    old @dishes,
+    pieces,
+    dish => dish.grains.value(),
+    dish => dish.grains.mul_int(pieces).value(),
+  )
+  proof sum_scaled(
+    old @strokes,
+    pieces,
+    stroke => stroke.grains.value(),
+    stroke => stroke.grains.mul_int(pieces).value(),
+  )
 }
 
 pub fn Dish.room(self) -> Int { @capacity - @spoons }
@@ -150,12 +236,23 @@ fn Dish.draw(edit self, spoons: Int, grains_each: Integer) {
 
 // Returns the position of an unpainted stroke that has exactly this dish's shade.
 pub fn Studio.stroke_for(self, dish: Size) -> Size? {
+  require dish < @dishes.size and @dishes[dish].spoons > 0
+  claim if result is some(at) {
+    at < @strokes.size
+      and not @strokes[at].is_painted
+      and @is_exactly(@dishes[dish], @strokes[at].shade)
+  } else {
+    every stroke in @strokes {
+      stroke.is_painted or not @is_exactly(@dishes[dish], stroke.shade)
+    }
+  }
+
   @strokes.find_where(stroke => not stroke.is_painted and @has_shade(@dishes[dish], stroke.shade))
 }
 
 fn Studio.has_shade(self, dish: Dish, shade: Shade) -> Bool {
   if_black = @grains_in_black.mul_int(dish.spoons)
-  dish.spoons > 0 and dish.grains.mul_int(shade.parts).compare(if_black.mul_int(shade.ink)) == 0
+  dish.grains.mul_int(shade.parts).compare(if_black.mul_int(shade.ink)) == 0
 }
 
 pub fn Studio.is_finished(self) -> Bool { @strokes.all(stroke => stroke.is_painted) }
@@ -183,4 +280,152 @@ fn total(amounts: [Integer]) -> Integer {
   var sum = Integer.from_int(0)
   for amount in amounts { sum = sum.add(amount) }
   sum
+}
+
+// The rest of this file states the rules for the claims above, apart from the code.
+
+spec fn Studio.allows(self, move: Move) -> Bool {
+  match move {
+    :grind(dish, spoons) => @has_room(dish, spoons) and @ink_ground + spoons <= @ink_supplied
+    :water(dish, spoons) => @has_room(dish, spoons)
+    :pour(from, to, spoons) => from != to and @holds(from, spoons) and @has_room(to, spoons)
+    :paint(dish) => @holds(dish, 1) and any stroke in @strokes {
+      not stroke.is_painted and @is_exactly(@dishes[dish], stroke.shade)
+    }
+    :discard(dish, spoons) => @holds(dish, spoons else 1)
+  }
+}
+
+spec fn Studio.has_room(self, dish: Size, spoons: Int) -> Bool {
+  dish < @dishes.size and @dishes[dish].spoons + spoons <= @dishes[dish].capacity
+}
+
+spec fn Studio.holds(self, dish: Size, spoons: Int) -> Bool {
+  dish < @dishes.size and spoons <= @dishes[dish].spoons
+}
+
+spec fn Dish.is_a_gray(self, grains_in_black: Integer) -> Bool {
+  0 <= @grains.value() <= @spoons * grains_in_black.value()
+}
+
+// The dish's pigment, divided by what it would have if it were black, is `ink / parts`.
+spec fn Studio.is_exactly(self, dish: Dish, shade: Shade) -> Bool {
+  dish.grains.value() * shade.parts == shade.ink * dish.spoons * @grains_in_black.value()
+}
+
+// This is the studio that a move should leave.
+spec fn Studio.follows(self, before: Studio, move: Move) -> Bool {
+  ground = if move is :grind(_, spoons) { spoons } else { 0 }
+  @has_same_brief(before)
+    and @ink_ground == before.ink_ground + ground
+    and @is_blended(before, move)
+    and @has_right_strokes(before, move)
+}
+
+// Painting adds a stroke of exactly the dish's shade, and nothing else changes the paper.
+spec fn Studio.has_right_strokes(self, before: Studio, move: Move) -> Bool {
+  if move is :paint(dish) {
+    any added, wanted in before.strokes {
+      not wanted.is_painted
+        and before.is_exactly(before.dishes[dish], wanted.shade)
+        and every at, stroke in @strokes {
+          stroke.is_painted == (at == added or before.strokes[at].is_painted)
+        }
+    }
+  } else {
+    every at, stroke in @strokes { stroke.is_painted == before.strokes[at].is_painted }
+  }
+}
+
+// Nothing differs but the size of a grain.
+spec fn Studio.is_same_as(self, before: Studio) -> Bool {
+  @has_same_brief(before)
+    and @ink_ground == before.ink_ground
+    and every at, stroke in @strokes { stroke.is_painted == before.strokes[at].is_painted }
+    and every at, dish in @dishes {
+      dish.spoons == before.dishes[at].spoons
+        and dish.grains.value() * before.grains_in_black.value()
+          == before.dishes[at].grains.value() * @grains_in_black.value()
+    }
+}
+
+spec fn Studio.has_same_brief(self, before: Studio) -> Bool {
+  @ink_supplied == before.ink_supplied
+    and @dishes.size == before.dishes.size
+    and @strokes.size == before.strokes.size
+    and every at, dish in @dishes { dish.capacity == before.dishes[at].capacity }
+    and every at, stroke in @strokes { stroke.shade == before.strokes[at].shade }
+}
+
+// The spoonfuls that a move adds to a dish, which is negative if it takes them out.
+spec fn Studio.flow_into(self, at: Int, move: Move) -> Int {
+  match move {
+    :grind(dish, spoons) | :water(dish, spoons) => if at == dish { spoons } else { 0 }
+    :pour(from, to, spoons) => if at == to { spoons } else if at == from { -spoons } else { 0 }
+    :paint(dish) => if at == dish { -1 } else { 0 }
+    :discard(dish, spoons) => if at == dish { -(spoons else @dishes[dish].spoons) } else { 0 }
+  }
+}
+
+// What the move takes its spoonfuls from, as the grains in some number of them.
+spec fn Studio.source(self, move: Move) -> (Int, Int) {
+  match move {
+    :grind(_, _) => (@grains_in_black.value(), 1)
+    :water(_, _) => (0, 1)
+    :pour(dish, _, _) | :paint(dish) | :discard(dish, _) =>
+      (@dishes[dish].grains.value(), @dishes[dish].spoons)
+  }
+}
+
+// Each spoonful that moved carried an equal share of its source's pigment, and no others moved.
+spec fn Studio.is_blended(self, before: Studio, move: Move) -> Bool {
+  (grains, spoons) = before.source(move)
+  every at, dish in @dishes {
+    flow = before.flow_into(at, move)
+    dish.spoons == before.dishes[at].spoons + flow
+      and dish.grains.value() * spoons * before.grains_in_black.value()
+        == (before.dishes[at].grains.value() * spoons + flow * grains) * @grains_in_black.value()
+  }
+}
+
+// What's left after some spoonfuls are drawn is still between water and black.
+proof fn remainder_is_a_gray(dish: Dish, drawn: Int, each: Integer, black: Integer) {
+  require drawn <= dish.spoons and 0 <= each.value() <= black.value()
+  require dish.grains.value() == each.value() * dish.spoons
+  claim 0 <= dish.grains.value() - each.value() * drawn <= (dish.spoons - drawn) * black.value()
+}
+
+// A spoonful from a dish of some shade has that shade, even if the grains were split in between.
+proof fn spoonful_has_the_shade(
+  before: Dish,
+  black_before: Integer,
+  after: Dish,
+  black: Integer,
+  each: Integer,
+  shade: Shade,
+) {
+  require before.spoons > 0 and black_before.value() > 0
+  require before.grains.value() * shade.parts == shade.ink * before.spoons * black_before.value()
+  require after.grains.value() * black_before.value() == before.grains.value() * black.value()
+  require after.grains.value() == each.value() * before.spoons
+  claim each.value() * shade.parts == shade.ink * black.value()
+}
+
+// Moving spoonfuls after a split moves the same share of the pigment as it would have before.
+proof fn moved_share(
+  before: Studio,
+  split: Studio,
+  from: Size,
+  at: Size,
+  flow: Int,
+  each: Integer,
+) {
+  require split.is_same_as(before) and from < split.dishes.size and at < split.dishes.size
+  require each.value() * split.dishes[from].spoons == split.dishes[from].grains.value()
+
+  spec source = before.dishes[from]
+  claim (split.dishes[at].grains.value() + each.value() * flow) * source.spoons
+      * before.grains_in_black.value()
+    == (before.dishes[at].grains.value() * source.spoons + flow * source.grains.value())
+      * split.grains_in_black.value()
 }
