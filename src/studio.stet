@@ -123,7 +123,6 @@ fn Studio.pour(edit self, from: Size, to: Size, spoons: Spoons) {
   proof remainder_is_a_gray(@dishes[from], spoons, grains_each, @grains_in_black)
   @dishes[from].draw(spoons, grains_each)
   prove @dishes[from].is_a_gray(@grains_in_black)
-  prove @dishes[to].is_a_gray(@grains_in_black)
   prove 0 <= grains_each.value() * spoons <= spoons * @grains_in_black.value()
   @dishes[to].fill(spoons, grains_each)
   prove @dishes[to].is_a_gray(@grains_in_black)
