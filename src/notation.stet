@@ -1,0 +1,73 @@
+// How moves are written, both by the player and in recipes, as in "grind A, water A 2, paint A".
+import ./studio { Move, Spoons }
+
+pub table Misspelling | advice: Str {
+  unknown_verb        | "I don't know that command. Type help to see them all."
+  missing_move        | "Put a move on each side of a comma, as in: grind A, water A"
+  bad_dish            | "Name a dish by its letter, as in: water A"
+  bad_amount          | "An amount is a few whole spoonfuls, as in: water A 2"
+  bad_grind           | "Name a dish, and perhaps how many spoonfuls, as in: grind A 2"
+  bad_water           | "Name a dish, and perhaps how many spoonfuls, as in: water A 2"
+  bad_pour            | "Name two dishes, and perhaps how many spoonfuls, as in: pour A B 2"
+  bad_paint           | "Name just the dish to paint from, as in: paint A"
+  bad_discard         | "Name a dish, and perhaps how many spoonfuls, as in: discard A 1"
+}
+
+pub fn parse_moves(line: Str) -> List<Move> {
+  line.lower_ascii().split(',').map(part => parse_move(part.words().list()))
+}
+
+fn parse_move(words: [Str]) -> Move {
+  match words {
+    [] => fail Misspelling.missing_move
+    ["grind" | "g", dish] => :grind(parse_dish(dish), 1)
+    ["grind" | "g", dish, amount] => :grind(parse_dish(dish), parse_amount(amount))
+    ["grind" | "g", ..] => fail Misspelling.bad_grind
+    ["water" | "w", dish] => :water(parse_dish(dish), 1)
+    ["water" | "w", dish, amount] => :water(parse_dish(dish), parse_amount(amount))
+    ["water" | "w", ..] => fail Misspelling.bad_water
+    ["pour" | "p", from, to] => :pour(parse_dish(from), parse_dish(to), 1)
+    ["pour" | "p", from, to, amount] =>
+      :pour(parse_dish(from), parse_dish(to), parse_amount(amount))
+    ["pour" | "p", ..] => fail Misspelling.bad_pour
+    ["paint", dish] => :paint(parse_dish(dish))
+    ["paint", ..] => fail Misspelling.bad_paint
+    ["discard" | "d", dish] => :discard(parse_dish(dish), none)
+    ["discard" | "d", dish, amount] => :discard(parse_dish(dish), parse_amount(amount))
+    ["discard" | "d", ..] => fail Misspelling.bad_discard
+    else => fail Misspelling.unknown_verb
+  }
+}
+
+fn parse_dish(word: Str) -> Size {
+  if word.size != 1 or word[0] is not 'a'..='z' { fail Misspelling.bad_dish }
+  word[0] - 'a'
+}
+
+fn parse_amount(word: Str) -> Spoons {
+  number = word.parse_digits(10) else fail Misspelling.bad_amount
+  Spoons.of(number) else fail Misspelling.bad_amount
+}
+
+pub fn letter(dish: Size) -> Char {
+  require dish < 26
+
+  Char('A' + u8(dish))
+}
+
+pub fn write_moves(moves: [Move]) -> Text { moves.map(move => write_move(move)).join(", ") }
+
+pub fn write_move(move: Move) -> Text {
+  match move {
+    :grind(dish, spoons) => "grind {letter(dish)}{unless_one(spoons)}"
+    :water(dish, spoons) => "water {letter(dish)}{unless_one(spoons)}"
+    :pour(from, to, spoons) => "pour {letter(from)} {letter(to)}{unless_one(spoons)}"
+    :paint(dish) => "paint {letter(dish)}"
+    :discard(dish, none) => "discard {letter(dish)}"
+    :discard(dish, some(spoons)) => "discard {letter(dish)} {spoons}"
+  }
+}
+
+fn unless_one(spoons: Spoons) -> Text {
+  if spoons == 1 { "" } else { " {spoons}" }
+}

@@ -1,0 +1,36 @@
+type Lettered = Size where it < 26
+
+test "moves are read in either case, with short verbs and loose spacing" {
+  expect parse_moves("Grind A,w b 3 ,\tP a  C 2, paint c, d a, discard b 1") == [
+    Move.grind(0, 1),
+    :water(1, 3),
+    :pour(0, 2, 2),
+    :paint(2),
+    :discard(0, none),
+    :discard(1, 1),
+  ]
+}
+
+test "each misspelling" {
+  expect parse_moves("stir a") fails :unknown_verb
+  expect parse_moves("grind a,") fails :missing_move
+  expect parse_moves("grind {each("1", "ab", "é", "?")}") fails :bad_dish
+  expect parse_moves("water a {each("0", "-1", "1/2", "99999999999999999999")}") fails :bad_amount
+  expect parse_moves("grind") fails :bad_grind
+  expect parse_moves("water a 1 2") fails :bad_water
+  expect parse_moves("pour a") fails :bad_pour
+  expect parse_moves("paint a 2") fails :bad_paint
+  expect parse_moves("discard") fails :bad_discard
+}
+
+test "what's written reads back the same" (dish: Lettered, other: Lettered, spoons: Spoons) {
+  moves: List<Move> = [
+    :grind(dish, spoons),
+    :water(dish, spoons),
+    :pour(dish, other, spoons),
+    :paint(dish),
+    :discard(dish, spoons),
+    :discard(dish, none),
+  ]
+  expect parse_moves(write_moves(moves)) == moves
+}
