@@ -1,0 +1,93 @@
+// One sitting at the table: takes a line from the player, and returns the lines to show.
+import ./book
+import ./commission { Commission }
+import ./notation
+import ./studio { Move, Studio }
+import ./view
+
+pub type Game {
+  number: book.Number,
+  commission: Commission,
+  studio: Studio,
+  moves: List<Move> = [],
+}
+
+pub type Reply = show(List<Text>) | quit
+
+pub const welcome: List<Text> = [
+  "FIVE SHADES OF INK",
+  "Mix five exact grays from black ink and clear water. The inkstick is nearly",
+  "gone, so let one shade's leftovers start the next. Type help for the moves.",
+  "",
+]
+
+const help: List<Text> = [
+  "A dish's strength is the share of it that's black ink. Whatever meets in a dish",
+  "blends completely. Paint the five shades in any order, but match them exactly.",
+  "",
+  "  grind A 2    grind 2 spoonfuls of black (strength 1) into dish A",
+  "  water A 2    add 2 spoonfuls of water (strength 0), which is free",
+  "  pour A B 2   move 2 spoonfuls from A to B",
+  "  paint A      paint the shade that A matches, which takes 1 spoonful",
+  "  discard A 2  tip 2 spoonfuls into the waste jar",
+  "",
+  "With no number, a move takes 1 spoonful, but discard takes them all. You can",
+  "shorten moves to g, w, p (pour) and d, and chain them: g a, w a, paint a",
+  "",
+  "  look         show the commission again",
+  "  quit         leave",
+]
+
+pub fn Game.new(number: book.Number) -> Game {
+  commission = book.commission(number) else panic("there's no such commission")
+  Game { number, studio: Studio(commission.brief), commission }
+}
+
+pub fn Game.respond(edit self, line: Str) -> Reply {
+  lowered = line.lower_ascii()
+  :show(match lowered.words().list() {
+    ["quit" | "q" | "exit"] => return :quit
+    ["help" | "?"] => help
+    [] | ["look" | "l"] => @look()
+    else => @make_moves(line)
+  })
+}
+
+pub fn Game.look(self) -> List<Text> {
+  ["Commission {@number}: {@commission.scene.title}", ""] + @status()
+}
+
+fn Game.status(self) -> List<Text> {
+  if @studio.is_finished() { return view.verdict(@commission, @studio, @moves.size) }
+  view.table_top(@commission, @studio)
+}
+
+// Makes all of the line's moves, or none of them.
+fn Game.make_moves(edit self, line: Str) -> List<Text> {
+  moves = notation.parse_moves(line) catch misspelling { return [misspelling.advice] }
+
+  var studio = @studio, report = List<Text>()
+  for at, move in moves {
+    if studio.is_finished() { return refuse(moves, at, "the painting is finished.") }
+    painted_before = studio.strokes.map(stroke => stroke.is_painted)
+    studio.apply(move) catch refusal {
+      return refuse(moves, at, view.explain(@commission, studio, refusal))
+    }
+
+    for part, stroke in studio.strokes {
+      if stroke.is_painted and not painted_before[part] {
+        report.push("You paint the {view.stroke_name(@commission, part)}.")
+      }
+    }
+  }
+
+  @studio = studio
+  @moves.append(moves)
+  if report.is_empty() { @status() } else { report + [""] + @status() }
+}
+
+fn refuse(moves: [Move], at: Size, reason: Str) -> List<Text> {
+  refusal = "You can't {notation.write_move(moves[at])}: {reason}"
+  if moves.size == 1 { return [refusal] }
+  [refusal, "That was move {at + 1} of {moves.size} on the line, so none of them was made."]
+}

@@ -1,0 +1,64 @@
+fn Game.say(edit self, line: Str) -> Text {
+  :show(lines) = @respond(line) else panic("the game ended")
+  lines.join("\n")
+}
+
+test "the table shows each dish, the shades to paint and where the pigment is" {
+  var game = Game(4)
+  expect game.say("g a, w a, paint a, w a, d a 1, w c 3") == """
+    You paint the cliff 1/2.
+
+      Dish A    [▒ ]    1 of 2, strength 1/4  <- ready for the peak
+      Dish B    [   ]   0 of 3, empty
+      Dish C    [~~~ ]  3 of 4, clear water
+      To paint  roofs 5/8, walls 3/8, peak 1/4, clouds 1/8
+      Inkstick  2 of 3 spoonfuls left
+      Pigment   1 ground = 1/4 in dishes + 1/2 on paper + 1/4 in the waste jar
+    """
+}
+
+test "a refusal says why" {
+  var game = Game(1)
+  expect game.say("w c") == "You can't water C: there's no dish C."
+  expect game.say("p a a") == "You can't pour A A: a dish can't be poured into itself."
+  expect game.say("paint a") == "You can't paint A: A is empty."
+  expect game.say("w a 3") == "You can't water A 3: A has room for only 2 spoonfuls."
+  expect game.say("g b 3") == "You can't grind B 3: the inkstick will make only 2 spoonfuls more."
+
+  _ = game.say("g a, g b, w b 2")
+  expect game.say("g a") == "You can't grind A: the inkstick is gone."
+  expect game.say("w b") == "You can't water B: B is full."
+  expect game.say("d a 2") == "You can't discard A 2: A has only 1 spoonful."
+  expect game.say("paint b")
+    == "You can't paint B: B is 1/3, which is 1/12 too dark for the hill 1/4."
+
+  _ = game.say("d a, p b a, w a")
+  expect game.say("w b, paint b").contains("B is 2/9, which is 1/36 too pale for the hill 1/4.")
+}
+
+test "a line with a refused or misspelled move changes nothing" {
+  var game = Game(1)
+  expect game.say("g a, w a, paint a, w a 2, paint a") == """
+    You can't water A 2: A has room for only 1 spoonful.
+    That was move 4 of 5 on the line, so none of them was made.
+    """
+  expect game.say("g a, stir a").starts_with("I don't know that command.")
+  expect game == Game(1)
+}
+
+test "a finished painting is compared with the recipe, and takes no more moves" {
+  var game = Game(1)
+  _ = game.say("g b, d b")
+  _ = game.say(notation.write_moves(game.commission.recipe))
+  expect game.status().join("\n") == """
+                            You  Recipe
+      Ink ground              2       1
+        on paper          31/32   31/32
+        in dishes          1/32    1/32
+        in the waste jar      1       0
+      Moves                  13      11
+
+    You ground 1 spoonful more than the recipe. Could the leftovers have gone further?
+    """
+  expect game.say("w b") == "You can't water B: the painting is finished."
+}
