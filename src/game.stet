@@ -1,6 +1,6 @@
 // One sitting at the table: takes a line from the player, and returns the lines to show.
 import ./book
-import ./commission { Commission }
+import ./commission { Commission, replay }
 import ./notation
 import ./studio { Move, Studio }
 import ./view
@@ -34,6 +34,8 @@ const help: List<Text> = [
   "With no number, a move takes 1 spoonful, but discard takes them all. You can",
   "shorten moves to g, w, p (pour) and d, and chain them: g a, w a, paint a",
   "",
+  "  undo         take back the last move",
+  "  restart      begin this commission again",
   "  look         show the commission again",
   "  quit         leave",
 ]
@@ -49,6 +51,8 @@ pub fn Game.respond(edit self, line: Str) -> Reply {
     ["quit" | "q" | "exit"] => return :quit
     ["help" | "?"] => help
     [] | ["look" | "l"] => @look()
+    ["undo" | "u"] => @undo()
+    ["restart"] => @restart()
     else => @make_moves(line)
   })
 }
@@ -60,6 +64,18 @@ pub fn Game.look(self) -> List<Text> {
 fn Game.status(self) -> List<Text> {
   if @studio.is_finished() { return view.verdict(@commission, @studio, @moves.size) }
   view.table_top(@commission, @studio)
+}
+
+fn Game.undo(edit self) -> List<Text> {
+  move = @moves.pop() else return ["There's no move to take back."]
+  @studio = replay(@commission.brief, @moves) catch _ { panic("these moves were allowed before") }
+  ["You take back: {notation.write_move(move)}", ""] + @status()
+}
+
+fn Game.restart(edit self) -> List<Text> {
+  @moves.clear()
+  @studio = Studio(@commission.brief)
+  @look()
 }
 
 // Makes all of the line's moves, or none of them.

@@ -62,3 +62,25 @@ test "a finished painting is compared with the recipe, and takes no more moves" 
     """
   expect game.say("w b") == "You can't water B: the painting is finished."
 }
+
+test "undo steps back through every move, from the last stroke to the first grind" {
+  var game = Game(6), earlier = List<Game>()
+  for move in copy game.commission.recipe {
+    earlier.push(game)
+    _ = game.say(notation.write_move(move))
+  }
+
+  for before in reverse earlier {
+    expect game.say("undo").starts_with("You take back: ")
+    expect game == before
+  }
+
+  expect game.say("undo") == "There's no move to take back."
+}
+
+test "restart gives back the ink and clean dishes" {
+  var game = Game(2)
+  _ = game.say("g a, w a, paint a, d a")
+  _ = game.say("restart")
+  expect game == Game(2)
+}
