@@ -1,4 +1,5 @@
 // One sitting at the table: takes a line from the player, and returns the lines to show.
+import ./advice
 import ./book
 import ./commission { Commission, replay }
 import ./notation
@@ -10,6 +11,7 @@ pub type Game {
   commission: Commission,
   studio: Studio,
   moves: List<Move> = [],
+  hints_given: Int = 0,
 }
 
 pub type Reply = show(List<Text>) | quit
@@ -36,6 +38,8 @@ const help: List<Text> = [
   "",
   "  undo         take back the last move",
   "  restart      begin this commission again",
+  "  hint         show the recipe's order, and then one more shade's moves each time",
+  "  recipe       show the whole recipe",
   "  look         show the commission again",
   "  quit         leave",
 ]
@@ -53,6 +57,8 @@ pub fn Game.respond(edit self, line: Str) -> Reply {
     [] | ["look" | "l"] => @look()
     ["undo" | "u"] => @undo()
     ["restart"] => @restart()
+    ["hint"] => @hint()
+    ["recipe"] => advice.outline(@commission, @studio.strokes.size)
     else => @make_moves(line)
   })
 }
@@ -76,6 +82,11 @@ fn Game.restart(edit self) -> List<Text> {
   @moves.clear()
   @studio = Studio(@commission.brief)
   @look()
+}
+
+fn Game.hint(edit self) -> List<Text> {
+  @hints_given += 1
+  advice.outline(@commission, @hints_given - 1)
 }
 
 // Makes all of the line's moves, or none of them.

@@ -84,3 +84,30 @@ test "restart gives back the ink and clean dishes" {
   _ = game.say("restart")
   expect game == Game(2)
 }
+
+test "hints give the order, and then one more shade each time, even after a restart" {
+  var game = Game(3)
+  expect game.say("hint").count("...") == 5
+  _ = game.say("restart")
+  expect game.say("hint") == """
+    From clean dishes, the recipe goes like this:
+
+      leaves 1/3  grind B, water B 2, paint B
+      stalk 2/9   ...
+      grove 1/9   ...
+      rock 1/6    ...
+      rain 1/12   ...
+    """
+  for _ in 0..9 { _ = game.say("hint") }
+  expect game.say("hint") == game.say("recipe")
+}
+
+test "typing the recipe as it's shown finishes the painting" {
+  var game = Game(each(1..=6))
+  for row in game.say("recipe").lines()[2..] {
+    (name, moves) = row.trim().cut_text("  ")
+    expect game.say(moves else "").starts_with("You paint the {name}.")
+  }
+
+  expect game.say("look").contains("It can't be done with less.")
+}

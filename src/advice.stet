@@ -1,0 +1,36 @@
+// Help for a player who is stuck.
+import ./commission { Commission }
+import ./notation
+import ./studio { Move, Studio }
+import ./view
+
+// The part of a recipe that ends by painting one stroke.
+data Stage { stroke: Size, moves: List<Move> }
+
+fn stages(commission: Commission) -> List<Stage> {
+  var studio = Studio(commission.brief), found = List<Stage>(), moves = List<Move>()
+  for move in commission.recipe {
+    moves.push(move)
+    if move is :paint(dish) {
+      stroke = studio.stroke_for(dish) else panic("every recipe was checked")
+      found.push(Stage { stroke, moves: replace(edit moves, []) })
+    }
+
+    studio.apply(move) catch _ { panic("every recipe was checked") }
+  }
+
+  found
+}
+
+// Gives the recipe's order, and its moves for the first `stages_shown` strokes.
+pub fn outline(commission: Commission, stages_shown: Int) -> List<Text> {
+  var rows = List<(Text, Text)>()
+  for at, stage in stages(commission) {
+    moves = if at < stages_shown { notation.write_moves(stage.moves) } else { "..." }
+    rows.push((view.stroke_name(commission, stage.stroke), moves))
+  }
+
+  width = rows.map(((name, _)) => name.size).max() else panic("there's always a stroke")
+  ["From clean dishes, the recipe goes like this:", ""]
+    + rows.map(((name, moves)) => "  {name.pad_end(width)}  {moves}")
+}
