@@ -1,5 +1,6 @@
 // Help for a player who is stuck.
 import ./commission { Commission }
+import ./fraction { Fraction }
 import ./notation
 import ./studio { Move, Studio }
 import ./view
@@ -33,4 +34,30 @@ pub fn outline(commission: Commission, stages_shown: Int) -> List<Text> {
   width = rows.map(((name, _)) => name.size).max() else panic("there's always a stroke")
   ["From clean dishes, the recipe goes like this:", ""]
     + rows.map(((name, moves)) => "  {name.pad_end(width)}  {moves}")
+}
+
+// Says why the painting can't be finished any more, if there's a plain reason. Some dead ends have
+// none, and go unnoticed.
+pub fn dead_end(commission: Commission, studio: Studio) -> Text? {
+  var needed = Fraction.of(0)
+  for at, stroke in studio.strokes {
+    if stroke.is_painted { continue }
+    if not can_reach(studio, stroke.shade.strength()) {
+      return "the inkstick is gone, and no dish is dark enough for the {view.stroke_name(commission, at)}."
+    }
+
+    needed = needed.plus(stroke.shade.strength())
+  }
+
+  available = studio.ledger().in_dishes.plus(Fraction.of(studio.ink_left()))
+  if not available.is_below(needed) { return none }
+  "the remaining shades need {needed} of pigment, and only {available} is left."
+}
+
+// A blend is never darker than the darkest thing that went into it.
+fn can_reach(studio: Studio, wanted: Fraction) -> Bool {
+  studio.ink_left() > 0
+    or studio.dishes.any(
+      dish => studio.strength(dish) is some(strength) and not strength.is_below(wanted)
+    )
 }

@@ -69,7 +69,10 @@ pub fn Game.look(self) -> List<Text> {
 
 fn Game.status(self) -> List<Text> {
   if @studio.is_finished() { return view.verdict(@commission, @studio, @moves.size) }
-  view.table_top(@commission, @studio)
+
+  table_top = view.table_top(@commission, @studio)
+  reason = advice.dead_end(@commission, @studio) else return table_top
+  table_top + ["", "Dead end: {reason}", "Type undo or restart."]
 }
 
 fn Game.undo(edit self) -> List<Text> {

@@ -111,3 +111,31 @@ test "typing the recipe as it's shown finishes the painting" {
 
   expect game.say("look").contains("It can't be done with less.")
 }
+
+test "a dead end is pointed out, until it's undone" {
+  var game = Game(1)
+  expect game.say("g b 2, w b, d b 2")
+    .contains("Dead end: the remaining shades need 31/32 of pigment, and only 2/3 is left.")
+  expect not game.say("undo").contains("Dead end")
+
+  _ = game.say("restart")
+  expect game.say("g a, w a, g b, w b 2, d a 1, p b a")
+    .contains("Dead end: the inkstick is gone, and no dish is dark enough for the pine 1/2.")
+}
+
+test "no step of a recipe is a dead end, even with the spare ink thrown away" {
+  var game = Game(each(1..=6))
+  _ = game.say("g a, d a")
+  for move in copy game.commission.recipe {
+    expect not game.say(notation.write_move(move)).contains("Dead end")
+  }
+
+  expect game.studio.is_finished()
+}
+
+test "having exactly enough pigment isn't a dead end" {
+  var game = Game(1)
+  _ = game.say("g a, d a, g a, w a, paint a, w a, paint a, w a, paint a, w a, paint a, w a")
+  expect not game.say("d a 1").contains("Dead end")
+  expect game.say("w a").contains("Dead end")
+}
