@@ -1,5 +1,6 @@
-// The commissions, by number.
+// The commissions, by number. The first few were chosen by hand, and the rest are invented.
 import ./commission { Commission }
+import ./inventor
 import ./notation
 import ./scene { Scene }
 import ./studio { Shade, Spoons }
@@ -54,8 +55,9 @@ const pages: List<Page> = [
   },
 ]
 
-pub fn commission(number: Number) -> Commission? {
-  page = try pages.get(number - 1)
+pub fn commission(number: Number) -> Commission {
+  page = pages.get(number - 1)
+    else return inventor.invent(number, Scene.all[(number - 1) % Scene.all.size])
   recipe = notation.parse_moves(page.recipe) catch _ { panic("a recipe is misspelled") }
   shades = page.shades.map(((ink, parts)) => Shade { ink, parts })
   Commission(page.scene, page.capacities, shades, recipe)

@@ -17,6 +17,11 @@ fn expect_a_fair_puzzle(commission: Commission) {
   expect Fraction.of(ink_spent(commission.recipe) - 1).is_below(studio.ledger().on_paper)
 }
 
-test "each page is a fair puzzle" {
-  expect_a_fair_puzzle(commission(each(1..=6)) else panic("there are six pages"))
+test "each of the first commissions is a fair puzzle" {
+  expect_a_fair_puzzle(commission(each(1..=30)))
+}
+
+test "any number gives a fair puzzle, and the same one each time" (number: Number) {
+  expect_a_fair_puzzle(commission(number))
+  expect commission(number) == commission(number)
 }

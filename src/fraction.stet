@@ -37,6 +37,9 @@ pub fn Fraction.is_below(self, other: Fraction) -> Bool {
   @numerator.mul(other.denominator).compare(other.numerator.mul(@denominator)) < 0
 }
 
+// Returns the numerator and the denominator, or none if either is too large for an Int.
+pub fn Fraction.terms(self) -> (Int, Int)? { (try @numerator.to_int(), try @denominator.to_int()) }
+
 pub Fraction is Shown {
   fn text(self) -> Text {
     if @denominator.to_int() == 1 { "{@numerator}" } else { "{@numerator}/{@denominator}" }

@@ -45,7 +45,7 @@ const help: List<Text> = [
 ]
 
 pub fn Game.new(number: book.Number) -> Game {
-  commission = book.commission(number) else panic("there's no such commission")
+  commission = book.commission(number)
   Game { number, studio: Studio(commission.brief), commission }
 }
 

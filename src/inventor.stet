@@ -1,0 +1,132 @@
+// Makes up commissions. It mixes at random and orders whichever shades turn up, so the recipe comes
+// first and the puzzle is fitted to it.
+import random { Rng }
+import ./commission { Commission, completes, ink_spent }
+import ./fraction { Fraction }
+import ./scene { Scene }
+import ./studio { Brief, Move, Shade, Spoons, Studio }
+
+const dish_sets: List<List<Spoons>> = [[3, 4], [3, 5], [4, 5], [2, 3, 4], [2, 3, 5], [3, 3, 4]]
+
+// These keep a puzzle within what a person can work out in their head.
+const max_parts = 20
+const max_moves_per_shade = 4
+
+const tries_per_shade = 40
+
+// A mixing session so far. Its studio has no strokes, so a discarded spoonful stands in for each.
+type Draft { studio: Studio, shades: List<Shade> = [], recipe: List<Move> = [] }
+
+// The same seed always gives the same commission.
+pub fn invent(seed: Int, scene: Scene) -> Commission {
+  var rng = random.new(seed)
+  capacities = dish_sets[rng.below(dish_sets.size)]
+  ink = rng.between(2, 3)
+  loop {
+    draft =
+      improvise(edit rng, Brief { capacities, shades: [], ink }, scene.parts.size) else continue
+    shades = darkest_first(draft.shades)
+    recipe = shortened(Brief { capacities: copy capacities, shades, ink }, draft.recipe)
+    if is_thrifty(shades, recipe) and recipe.any(move => move is :pour(_, _, _)) {
+      return Commission(scene, capacities, shades, recipe)
+    }
+  }
+}
+
+fn improvise(edit rng: Rng, brief: Brief, shade_count: Size) -> Draft? {
+  var draft = Draft { studio: Studio(brief) }
+  for _ in 0..shade_count { draft = try with_another_shade(edit rng, draft) }
+  draft
+}
+
+fn with_another_shade(edit rng: Rng, start: Draft) -> Draft? {
+  for _ in 0..tries_per_shade {
+    var draft = copy start
+    for _ in 0..max_moves_per_shade {
+      (move, dish) = random_addition(edit rng, draft.studio)
+      draft.studio.apply(move) catch _ { continue }
+      draft.recipe.push(move)
+
+      shade = simple_gray(draft.studio, dish) else continue
+      if draft.shades.has(shade) { continue }
+
+      draft.studio.apply(:discard(dish, 1)) catch _ { panic("the dish was just added to") }
+      draft.recipe.push(:paint(dish))
+      draft.shades.push(shade)
+      return draft
+    }
+  }
+
+  none
+}
+
+// Returns a move, which the rules may refuse, and the dish that it adds to.
+fn random_addition(edit rng: Rng, studio: Studio) -> (Move, Size) {
+  dish = rng.below(studio.dishes.size)
+  spoons = rng.between(1, 2)
+  move: Move = match rng.below(5) {
+    0 => :grind(dish, spoons)
+    1 => :water(dish, spoons)
+    else => :pour(rng.below(studio.dishes.size), dish, spoons)
+  }
+
+  (move, dish)
+}
+
+fn simple_gray(studio: Studio, dish: Size) -> Shade? {
+  strength = try studio.strength(studio.dishes[dish])
+  (ink, parts) = try strength.terms()
+  if 0 < ink < parts <= max_parts { Shade { ink, parts } } else { none }
+}
+
+fn darkest_first(shades: [Shade]) -> List<Shade> {
+  var sorted = copy shades
+  sorted.sort_with((a, b) => b.strength().is_below(a.strength()))
+  sorted
+}
+
+// Takes out the aimless moves that mixing at random leaves in a recipe.
+fn shortened(brief: Brief, take recipe: List<Move>) -> List<Move> {
+  while shortcuts(recipe).first_where(shorter => completes(brief, shorter)) is some(shorter) {
+    recipe = shorter
+  }
+
+  recipe
+}
+
+// Lists each way to drop one move, to drop two, or to make two of a kind at once.
+fn shortcuts(recipe: [Move]) -> List<List<Move>> {
+  var found = List<List<Move>>()
+  for later, move in recipe {
+    if move is :paint(_) { continue }
+
+    without = recipe[..later] + recipe[later + 1..]
+    found.push(without)
+    for earlier in 0..later {
+      if recipe[earlier] is :paint(_) { continue }
+
+      found.push(without[..earlier] + without[earlier + 1..])
+      if combined(recipe[earlier], move) is some(both) {
+        found.push(without[..earlier] + [both] + without[earlier + 1..])
+      }
+    }
+  }
+
+  found
+}
+
+fn combined(first: Move, second: Move) -> Move? {
+  match (first, second) {
+    (:grind(a, m), :grind(b, n)) if a == b => :grind(a, m + n)
+    (:water(a, m), :water(b, n)) if a == b => :water(a, m + n)
+    (:pour(a, b, m), :pour(c, d, n)) if a == c and b == d => :pour(a, b, m + n)
+    else => none
+  }
+}
+
+// Returns true if one spoonful less of ink would be too little pigment for the strokes alone.
+fn is_thrifty(shades: [Shade], recipe: [Move]) -> Bool {
+  var on_paper = Fraction.of(0)
+  for shade in shades { on_paper = on_paper.plus(shade.strength()) }
+  Fraction.of(ink_spent(recipe) - 1).is_below(on_paper)
+}
