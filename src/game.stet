@@ -41,6 +41,8 @@ const help: List<Text> = [
   "  hint         show the recipe's order, and then one more shade's moves each time",
   "  recipe       show the whole recipe",
   "  look         show the commission again",
+  "  next         go on to the next commission",
+  "  play 7       go to any commission (1 to 6 each teach a trick)",
   "  quit         leave",
 ]
 
@@ -59,6 +61,9 @@ pub fn Game.respond(edit self, line: Str) -> Reply {
     ["restart"] => @restart()
     ["hint"] => @hint()
     ["recipe"] => advice.outline(@commission, @studio.strokes.size)
+    ["next" | "n"] => @open(@number.checked_add(1))
+    ["play", number] => @open(number.to_int())
+    ["play", ..] => @open(none)
     else => @make_moves(line)
   })
 }
@@ -68,11 +73,23 @@ pub fn Game.look(self) -> List<Text> {
 }
 
 fn Game.status(self) -> List<Text> {
-  if @studio.is_finished() { return view.verdict(@commission, @studio, @moves.size) }
+  if @studio.is_finished() {
+    verdict = view.verdict(@commission, @studio, @moves.size)
+    return verdict + ["Type next for another commission, recipe to compare, or restart."]
+  }
 
   table_top = view.table_top(@commission, @studio)
   reason = advice.dead_end(@commission, @studio) else return table_top
   table_top + ["", "Dead end: {reason}", "Type undo or restart."]
+}
+
+fn Game.open(edit self, wanted: Int?) -> List<Text> {
+  if wanted is not some(number) or number < 1 {
+    return ["Choose a commission from 1 to {Int.max_value()}, as in: play 7"]
+  }
+
+  self = Game(number)
+  @look()
 }
 
 fn Game.undo(edit self) -> List<Text> {

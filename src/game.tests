@@ -59,6 +59,7 @@ test "a finished painting is compared with the recipe, and takes no more moves" 
       Moves                  13      11
 
     You ground 1 spoonful more than the recipe. Could the leftovers have gone further?
+    Type next for another commission, recipe to compare, or restart.
     """
   expect game.say("w b") == "You can't water B: the painting is finished."
 }
@@ -103,7 +104,7 @@ test "hints give the order, and then one more shade each time, even after a rest
 }
 
 test "typing the recipe as it's shown finishes the painting" {
-  var game = Game(each(1..=6))
+  var game = Game(each(1..=12))
   for row in game.say("recipe").lines()[2..] {
     (name, moves) = row.trim().cut_text("  ")
     expect game.say(moves else "").starts_with("You paint the {name}.")
@@ -124,7 +125,7 @@ test "a dead end is pointed out, until it's undone" {
 }
 
 test "no step of a recipe is a dead end, even with the spare ink thrown away" {
-  var game = Game(each(1..=6))
+  var game = Game(each(1..=12))
   _ = game.say("g a, d a")
   for move in copy game.commission.recipe {
     expect not game.say(notation.write_move(move)).contains("Dead end")
@@ -138,4 +139,16 @@ test "having exactly enough pigment isn't a dead end" {
   _ = game.say("g a, d a, g a, w a, paint a, w a, paint a, w a, paint a, w a, paint a, w a")
   expect not game.say("d a 1").contains("Dead end")
   expect game.say("w a").contains("Dead end")
+}
+
+test "next and play begin another commission afresh" {
+  var game = Game(1)
+  _ = game.say("g a")
+  _ = game.say("hint")
+  expect game.say("next").starts_with("Commission 2: Night Fishing")
+  expect game == Game(2)
+
+  _ = game.say("play {Int.max_value()}")
+  expect game.say(each("next", "play", "play 0", "play x", "play 1 2")).starts_with("Choose a")
+  expect game == Game(Int.max_value())
 }

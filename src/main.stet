@@ -1,14 +1,17 @@
-// ink
+// ink [COMMISSION]
 //
 // Plays Five Shades of Ink, a line at a time, on standard input and output.
 import cli
 import io
+import ./book
 import ./game { Game }
 
 // Mix five exact grays from a sliver of inkstick. Type help in the game for the moves.
-data Options {}
+data Options {
+  commission: book.Number = 1,  // the number of the commission to begin with
+}
 
-Options is cli.Cli
+Options is cli.Cli { commission as "COMMISSION" }
 
 fn show(lines: [Text]) {
   for line in lines { Console.print(line) }
@@ -16,8 +19,8 @@ fn show(lines: [Text]) {
 }
 
 fn main() -> u8 {
-  _ = cli.read<Options>("ink") catch e { return cli.report(e) }
-  var sitting = Game(1), input = io.stdin()
+  options = cli.read<Options>("ink") catch e { return cli.report(e) }
+  var sitting = Game(options.commission), input = io.stdin()
   show(game.welcome + sitting.look())
 
   loop {

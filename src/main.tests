@@ -17,3 +17,12 @@ test "a commission can be played to its end" with scenarios {
 test "nothing is read after quit" with scenarios {
   expect play("", "quit\ngrind a\n") == play("", "")
 }
+
+test "the command line chooses the first commission" with scenarios {
+  expect play("3", "").stdout.contains("Commission 3: Bamboo After Rain")
+}
+
+test "a commission that doesn't exist is refused" with scenarios {
+  result = play(each("0", "first", "1 2"), "")
+  expect result.exit_code == 2 and result.stdout == "" and result.stderr.starts_with("ink: ")
+}
