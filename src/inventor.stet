@@ -12,7 +12,10 @@ const dish_sets: List<List<Spoons>> = [[3, 4], [3, 5], [4, 5], [2, 3, 4], [2, 3,
 const max_parts = 20
 const max_moves_per_shade = 4
 
-const tries_per_shade = 40
+// A recipe that hardly pours makes a dull puzzle.
+const min_pours = 2
+
+const tries_per_shade = 100
 
 // A mixing session so far. Its studio has no strokes, so a discarded spoonful stands in for each.
 type Draft { studio: Studio, shades: List<Shade> = [], recipe: List<Move> = [] }
@@ -21,13 +24,12 @@ type Draft { studio: Studio, shades: List<Shade> = [], recipe: List<Move> = [] }
 pub fn invent(seed: Int, scene: Scene) -> Commission {
   var rng = random.new(seed)
   capacities = dish_sets[rng.below(dish_sets.size)]
-  ink = rng.between(2, 3)
+  blank = Brief { capacities, shades: [], ink: rng.between(2, 3) }
   loop {
-    draft =
-      improvise(edit rng, Brief { capacities, shades: [], ink }, scene.parts.size) else continue
+    draft = improvise(edit rng, blank, scene.parts.size) else continue
     shades = darkest_first(draft.shades)
-    recipe = shortened(Brief { capacities: copy capacities, shades, ink }, draft.recipe)
-    if is_thrifty(shades, recipe) and recipe.any(move => move is :pour(_, _, _)) {
+    recipe = shortened(Brief { ..copy blank, shades }, draft.recipe)
+    if is_thrifty(shades, recipe) and recipe.count(move => move is :pour(_, _, _)) >= min_pours {
       return Commission(scene, capacities, shades, recipe)
     }
   }
@@ -39,22 +41,31 @@ fn improvise(edit rng: Rng, brief: Brief, shade_count: Size) -> Draft? {
   draft
 }
 
+// Every shade that turns up has the same chance, or the easiest ones would be in every commission.
 fn with_another_shade(edit rng: Rng, start: Draft) -> Draft? {
+  var quickest = Map<Shade, Draft>()
   for _ in 0..tries_per_shade {
-    var draft = copy start
-    for _ in 0..max_moves_per_shade {
-      (move, dish) = random_addition(edit rng, draft.studio)
-      draft.studio.apply(move) catch _ { continue }
-      draft.recipe.push(move)
+    (shade, draft) = stumble_on_shade(edit rng, copy start) else continue
+    if quickest.get(shade) is some(known) and known.recipe.size <= draft.recipe.size { continue }
+    quickest[shade] = draft
+  }
 
-      shade = simple_gray(draft.studio, dish) else continue
-      if draft.shades.has(shade) { continue }
+  rng.choice(quickest.values())
+}
 
-      draft.studio.apply(:discard(dish, 1)) catch _ { panic("the dish was just added to") }
-      draft.recipe.push(:paint(dish))
-      draft.shades.push(shade)
-      return draft
-    }
+fn stumble_on_shade(edit rng: Rng, take draft: Draft) -> (Shade, Draft)? {
+  for _ in 0..max_moves_per_shade {
+    (move, dish) = random_addition(edit rng, draft.studio)
+    draft.studio.apply(move) catch _ { continue }
+    draft.recipe.push(move)
+
+    shade = simple_gray(draft.studio, dish) else continue
+    if draft.shades.has(shade) { continue }
+
+    draft.studio.apply(:discard(dish, 1)) catch _ { panic("the dish was just added to") }
+    draft.recipe.push(:paint(dish))
+    draft.shades.push(shade)
+    return (shade, draft)
   }
 
   none
@@ -63,7 +74,7 @@ fn with_another_shade(edit rng: Rng, start: Draft) -> Draft? {
 // Returns a move, which the rules may refuse, and the dish that it adds to.
 fn random_addition(edit rng: Rng, studio: Studio) -> (Move, Size) {
   dish = rng.below(studio.dishes.size)
-  spoons = rng.between(1, 2)
+  spoons = rng.between(1, rng.between(1, 4))
   move: Move = match rng.below(5) {
     0 => :grind(dish, spoons)
     1 => :water(dish, spoons)
@@ -94,7 +105,7 @@ fn shortened(brief: Brief, take recipe: List<Move>) -> List<Move> {
   recipe
 }
 
-// Lists each way to drop one move, to drop two, or to make two of a kind at once.
+// Lists each way to drop one move, to drop two, or to do two as one.
 fn shortcuts(recipe: [Move]) -> List<List<Move>> {
   var found = List<List<Move>>()
   for later, move in recipe {
@@ -108,6 +119,7 @@ fn shortcuts(recipe: [Move]) -> List<List<Move>> {
       found.push(without[..earlier] + without[earlier + 1..])
       if combined(recipe[earlier], move) is some(both) {
         found.push(without[..earlier] + [both] + without[earlier + 1..])
+        found.push(recipe[..earlier] + recipe[earlier + 1..later] + [both] + recipe[later + 1..])
       }
     }
   }
@@ -120,6 +132,10 @@ fn combined(first: Move, second: Move) -> Move? {
     (:grind(a, m), :grind(b, n)) if a == b => :grind(a, m + n)
     (:water(a, m), :water(b, n)) if a == b => :water(a, m + n)
     (:pour(a, b, m), :pour(c, d, n)) if a == c and b == d => :pour(a, b, m + n)
+    // These reach a dish by way of another.
+    (:grind(a, _), :pour(b, c, n)) if a == b => :grind(c, n)
+    (:water(a, _), :pour(b, c, n)) if a == b => :water(c, n)
+    (:pour(a, b, _), :pour(c, d, n)) if b == c => :pour(a, d, n)
     else => none
   }
 }
