@@ -69,7 +69,16 @@ pub fn Game.respond(edit self, line: Str) -> Reply {
 }
 
 pub fn Game.look(self) -> List<Text> {
-  ["Commission {@number}: {@commission.scene.title}", ""] + @status()
+  heading: List<Text> = ["Commission {@number}: {@commission.scene.title}", ""]
+  if @studio.strokes.any(stroke => stroke.is_painted) {
+    heading + @painting_and_status()
+  } else {
+    heading + @status()
+  }
+}
+
+fn Game.painting_and_status(self) -> List<Text> {
+  view.painting(@commission, @studio) + [""] + @status()
 }
 
 fn Game.status(self) -> List<Text> {
@@ -130,7 +139,7 @@ fn Game.make_moves(edit self, line: Str) -> List<Text> {
 
   @studio = studio
   @moves.append(moves)
-  if report.is_empty() { @status() } else { report + [""] + @status() }
+  if report.is_empty() { @status() } else { report + [""] + @painting_and_status() }
 }
 
 fn refuse(moves: [Move], at: Size, reason: Str) -> List<Text> {

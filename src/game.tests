@@ -5,9 +5,8 @@ fn Game.say(edit self, line: Str) -> Text {
 
 test "the table shows each dish, the shades to paint and where the pigment is" {
   var game = Game(4)
-  expect game.say("g a, w a, paint a, w a, d a 1, w c 3") == """
-    You paint the cliff 1/2.
-
+  expect game.say("g a, w a, paint a").starts_with("You paint the cliff 1/2.\n\n  ┌─")
+  expect game.say("w a, d a 1, w c 3") == """
       Dish A    [▒ ]    1 of 2, strength 1/4  <- ready for the peak
       Dish B    [   ]   0 of 3, empty
       Dish C    [~~~ ]  3 of 4, clear water
@@ -151,4 +150,13 @@ test "next and play begin another commission afresh" {
   _ = game.say("play {Int.max_value()}")
   expect game.say(each("next", "play", "play 0", "play x", "play 1 2")).starts_with("Choose a")
   expect game == Game(Int.max_value())
+}
+
+test "the picture shows just the parts that are painted" {
+  var game = Game(1)
+  expect not game.say("look").contains("┌")
+
+  _ = game.say("g a, w a, d a 1, w a, paint a")
+  picture = game.say("look").lines().filter(line => line.contains("│")).join("")
+  expect ["█", "▓", "▒", "░", "·"].filter(mark => picture.contains(mark)) == ["▓"]
 }

@@ -7,6 +7,10 @@ import ./studio { Dish, Refusal, Studio }
 
 fn spoonfuls(count: Int) -> Text { count.with_noun("spoonful") }
 
+pub fn painting(commission: Commission, studio: Studio) -> List<Text> {
+  commission.scene.draw(studio.strokes.map(stroke => stroke.is_painted)).map(row => "  {row}")
+}
+
 pub fn table_top(commission: Commission, studio: Studio) -> List<Text> {
   var lines = List<Text>()
   widest = studio.dishes.map(dish => dish.capacity).max() else panic("there's always a dish")
