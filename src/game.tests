@@ -1,3 +1,7 @@
+import random
+import ./commission { ink_spent }
+import ./fraction { Fraction }
+
 fn Game.say(edit self, line: Str) -> Text {
   :show(lines) = @respond(line) else panic("the game ended")
   lines.join("\n")
@@ -159,4 +163,48 @@ test "the picture shows just the parts that are painted" {
   _ = game.say("g a, w a, d a 1, w a, paint a")
   picture = game.say("look").lines().filter(line => line.contains("│")).join("")
   expect ["█", "▓", "▒", "░", "·"].filter(mark => picture.contains(mark)) == ["▓"]
+}
+
+test "a shorter way than the recipe's is praised" {
+  var game = Game(7)
+  reply = game.say(
+    "g c, w c 4, paint c, w a, p c a, paint a, p c a, paint a, w c, paint c, g b, w b, paint b"
+  )
+  expect reply.contains("took fewer moves")
+}
+
+const typed_lines: List<Str> = [
+  "g a",
+  "g b 2",
+  "w a",
+  "w b",
+  "w c 2",
+  "p a b",
+  "p b a",
+  "p b c 2",
+  "p c a",
+  "paint a",
+  "paint b",
+  "paint c",
+  "d a",
+  "d b 1",
+  "w a, paint a",
+  "w b, p b a, paint a",
+  "undo",
+  "look",
+  "hint",
+  "",
+  "w z",
+]
+
+test "whatever is typed, the table is what the moves so far would leave" (seed: u32) {
+  var rng = random.new(seed), game = Game(rng.between(1, 8))
+  for _ in 0..100 {
+    _ = game.say(typed_lines[rng.below(typed_lines.size)])
+    expect game.studio == replay(game.commission.brief, game.moves)
+
+    ledger = game.studio.ledger()
+    expect ledger.in_dishes.plus(ledger.on_paper).plus(ledger.wasted)
+      == Fraction.of(ink_spent(game.moves))
+  }
 }

@@ -1,0 +1,45 @@
+#!/usr/bin/env python3
+# Checks long games against Python's own fractions, and that each reply comes before the next line.
+import os, re, subprocess, sys
+from fractions import Fraction
+
+if hasattr(sys, "set_int_max_str_digits"):
+    sys.set_int_max_str_digits(0)
+
+
+def play(lines):
+    done = subprocess.run(
+        [os.environ["PROGRAM"]], input="\n".join(lines), capture_output=True, encoding="utf-8", timeout=120
+    )
+    assert done.returncode == 0, done.stderr
+    return done.stdout
+
+
+# Pouring back and forth 20,000 times makes strengths of thousands of digits.
+rounds = 10_000
+a, b = Fraction(1), Fraction(0)
+for _ in range(rounds):
+    b = (2 * b + a) / 3
+    a = (a + b) / 2
+output = play(["play 2", "g a 2, w b 2", ", ".join(["p a b, p b a"] * rounds), "paint a"])
+assert re.findall(r"strength ([\d/]+)", output)[-2:] == [str(a), str(b)]
+assert "too dark for the sail 1/2." in output
+
+# Each printed recipe, typed back in, finishes its commission.
+numbers = [*range(1, 1001), 2**63 - 1]
+recipes = play(line for n in numbers for line in (f"play {n}", "recipe")).split("goes like this:\n\n")[1:]
+assert len(recipes) == len(numbers)
+lines = []
+for number, recipe in zip(numbers, recipes):
+    lines += [f"play {number}"] + [row.split(None, 2)[2] for row in recipe.splitlines()[:5]]
+output = play(lines)
+assert output.count("It can't be done with less.") == len(numbers)
+assert "Dead end" not in output
+
+# A reply isn't held back while the program waits for more input.
+with subprocess.Popen(
+    ["timeout", "30", os.environ["PROGRAM"]], stdin=subprocess.PIPE, stdout=subprocess.PIPE, encoding="utf-8"
+) as game:
+    game.stdin.write("water b\n")
+    game.stdin.flush()
+    assert any("1 of 3, clear water" in line for line in game.stdout)
