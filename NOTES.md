@@ -14,3 +14,16 @@
 4. No dish holds more than it has room for, and I can't grind more ink than I was given.
 5. A move that's refused costs me nothing.
 6. Every commission has a recipe that fits its dishes and its ink.
+
+## Other rules
+- The inkstick makes one spoonful more than the recipe needs, and never more than four.
+- A recipe uses the least ink that's possible, but an invented one may not use the fewest moves.
+- Water is free and never runs out.
+- If any move on a line is refused or misspelled, none of that line's moves is made. Undo takes
+  back one move, not one line, and gives back any ink that it ground.
+- A finished painting takes no more moves, though it can be undone or restarted.
+- The game warns of a dead end when too little pigment is left, or when the inkstick is gone and no
+  dish is dark enough. It doesn't notice other dead ends, and play may go on after a warning.
+- Hints follow the recipe from clean dishes, not from the player's position. They cost nothing.
+- A commission's number always gives the same puzzle. Nothing is saved between runs.
+- Commands may be in either case, and a blank line is the same as `look`. The end of input quits.
