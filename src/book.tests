@@ -25,3 +25,30 @@ test "any number gives a fair puzzle, and the same one each time" (number: Numbe
   expect_a_fair_puzzle(commission(number))
   expect commission(number) == commission(number)
 }
+
+fn puzzle(number: Number) -> Text {
+  found = commission(number)
+  shades = found.brief.shades.map(shade => "{shade.strength()}").join(" ")
+  "{found.scene.name} {found.brief.capacities} {shades}, ink {found.brief.ink}"
+}
+
+// Players know these puzzles by their numbers, so mend the code if this fails, and not the table.
+// test/puzzles.py holds thousands more to the same rule.
+test puzzle {
+  1               => "mist [2, 3] 1/2 1/4 1/8 1/16 1/32, ink 2"
+  2               => "boat [3, 4] 3/4 1/2 1/4 1/6 1/12, ink 3"
+  3               => "bamboo [3, 4] 1/3 2/9 1/6 1/9 1/12, ink 2"
+  4               => "temple [2, 3, 4] 5/8 1/2 3/8 1/4 1/8, ink 3"
+  5               => "tea [2, 3, 5] 3/5 2/5 3/10 1/4 1/5, ink 3"
+  6               => "heron [3, 4] 7/12 1/2 1/3 1/4 1/8, ink 3"
+  7               => "mist [2, 3, 5] 1/2 1/5 3/20 2/15 1/10, ink 3"
+  8               => "boat [2, 3, 5] 2/3 1/2 5/12 1/3 2/9, ink 4"
+  9               => "bamboo [3, 4] 2/3 1/3 1/4 3/16 1/8, ink 3"
+  10              => "temple [3, 3, 4] 7/12 3/8 1/4 1/6 1/8, ink 3"
+  11              => "tea [3, 5] 2/3 4/15 2/9 1/6 1/9, ink 3"
+  12              => "heron [3, 5] 11/16 7/12 3/8 1/3 1/6, ink 4"
+  100             => "temple [3, 4] 5/8 3/8 1/4 1/6 1/8, ink 3"
+  1000            => "temple [2, 3, 5] 3/4 1/2 3/20 1/8 1/10, ink 3"
+  123_456_789     => "bamboo [2, 3, 5] 2/3 7/12 1/2 2/9 1/9, ink 4"
+  Int.max_value() => "mist [3, 4] 3/4 1/2 3/16 1/8 1/12, ink 3"
+}
