@@ -20,11 +20,12 @@ const tries_per_shade = 100
 // A mixing session so far. Its studio has no strokes, so a discarded spoonful stands in for each.
 type Draft { studio: Studio, shades: List<Shade> = [], recipe: List<Move> = [] }
 
-// The same seed always gives the same commission.
+// The same seed always gives the same commission. Draw only with `rng.below`, since the library
+// promises that its numbers won't change in a later release, and doesn't for `between` or `choice`.
 pub fn invent(seed: Int, scene: Scene) -> Commission {
   var rng = random.new(seed)
   capacities = dish_sets[rng.below(dish_sets.size)]
-  blank = Brief { capacities, shades: [], ink: rng.between(2, 3) }
+  blank = Brief { capacities, shades: [], ink: 2 + rng.below(2) }
   loop {
     draft = improvise(edit rng, blank, scene.parts.size) else continue
     shades = darkest_first(draft.shades)
@@ -50,7 +51,8 @@ fn with_another_shade(edit rng: Rng, start: Draft) -> Draft? {
     quickest[shade] = draft
   }
 
-  rng.choice(quickest.values())
+  if quickest.is_empty() { return none }
+  quickest.values()[rng.below(quickest.size)]
 }
 
 fn stumble_on_shade(edit rng: Rng, take draft: Draft) -> (Shade, Draft)? {
@@ -74,7 +76,7 @@ fn stumble_on_shade(edit rng: Rng, take draft: Draft) -> (Shade, Draft)? {
 // Returns a move, which the rules may refuse, and the dish that it adds to.
 fn random_addition(edit rng: Rng, studio: Studio) -> (Move, Size) {
   dish = rng.below(studio.dishes.size)
-  spoons = rng.between(1, rng.between(1, 4))
+  spoons = 1 + rng.below(1 + rng.below(4))
   move: Move = match rng.below(5) {
     0 => :grind(dish, spoons)
     1 => :water(dish, spoons)
