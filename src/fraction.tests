@@ -23,3 +23,8 @@ test "a difference too small for any machine number still counts" {
   expect half.is_below(half.plus(speck))
   expect half.plus(speck).minus(speck) == half
 }
+
+test "a negative fraction keeps its sign on top" {
+  expect "{Fraction.of(1, 4).minus(Fraction.of(3, 4))}" == "-1/2"
+  expect "{Fraction.of(-8, 4)}" == "-2"
+}
