@@ -140,6 +140,16 @@ pub proof fn equal_values_are_equal(a: Fraction, b: Fraction) {
   a.denominator.equals_by_value(b.denominator)
 }
 
+// Two fractions compare as any other terms for the same values do.
+pub proof fn cross_products_agree(x: Fraction, a: Int, b: Int, y: Fraction, c: Int, d: Int) {
+  require b > 0 and d > 0 and x.is_ratio(a, b) and y.is_ratio(c, d)
+  claim x.is_ratio(y.top(), y.bottom()) == (a * d == c * b)
+  claim (x.top() * y.bottom() < y.top() * x.bottom()) == (a * d < c * b)
+
+  prove (x.top() * y.bottom() - y.top() * x.bottom()) * (b * d)
+    == (a * d - c * b) * (x.bottom() * y.bottom())
+}
+
 proof fn lowest_bottom(top: Int, bottom: Int, other: Terms) {
   require are_lowest_terms(top, bottom) and other.bottom > 0
   claim if top * other.bottom == other.top * bottom { bottom <= other.bottom }

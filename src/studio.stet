@@ -1,13 +1,17 @@
 // The rules of the game: the dishes, the paper, the waste jar, and the moves among them.
 import big { Integer }
-import ./fraction { Fraction }
+import ./fraction { Fraction, cross_products_agree, equal_values_are_equal }
 
 pub type Spoons = Int where it >= 1
 
 // A gray of `ink` parts black in `parts` parts of mixture.
 pub data Shade { ink: Int, parts: Int } where 1 <= ink <= parts
 
-pub fn Shade.strength(self) -> Fraction { Fraction.of(@ink, @parts) }
+pub fn Shade.strength(self) -> Fraction {
+  claim result.is_ratio(@ink, @parts)
+
+  Fraction.of(@ink, @parts)
+}
 
 // What the painter starts with, and what has to be painted. `ink` is the number of spoonfuls of
 // black that the inkstick can make.
@@ -254,20 +258,64 @@ fn Studio.has_shade(self, dish: Dish, shade: Shade) -> Bool {
   dish.grains.mul_int(shade.parts).compare(if_black.mul_int(shade.ink)) == 0
 }
 
-pub fn Studio.is_finished(self) -> Bool { @strokes.all(stroke => stroke.is_painted) }
+pub fn Studio.is_finished(self) -> Bool {
+  claim result == every stroke in @strokes { stroke.is_painted }
 
-pub fn Studio.ink_left(self) -> Int { @ink_supplied - @ink_ground }
+  @strokes.all(stroke => stroke.is_painted)
+}
+
+pub fn Studio.ink_left(self) -> Int {
+  claim result >= 0 and @ink_ground + result == @ink_supplied
+
+  @ink_supplied - @ink_ground
+}
 
 // Water has a strength of 0, and black ink of 1. An empty dish has none.
 pub fn Studio.strength(self, dish: Dish) -> Fraction? {
+  claim (result is none) == (dish.spoons == 0)
+  claim if result is some(strength) {
+    strength.is_ratio(dish.grains.value(), dish.spoons * @black())
+  }
+
   if dish.spoons == 0 { return none }
   Fraction(dish.grains, @grains_in_black.mul_int(dish.spoons))
+}
+
+// A dish can paint a stroke exactly when the two are shown with the same strength.
+pub proof fn shown_strengths_match(studio: Studio, dish: Dish, shade: Shade) {
+  require dish.spoons > 0
+  claim if studio.strength(dish) returns some(shown) and shade.strength() returns wanted {
+    (shown == wanted) == studio.is_exactly(dish, shade)
+  }
+
+  if studio.strength(dish) returns some(shown) and shade.strength() returns wanted {
+    equal_values_are_equal(shown, wanted)
+    cross_products_agree(
+      shown,
+      dish.grains.value(),
+      dish.spoons * studio.black(),
+      wanted,
+      shade.ink,
+      shade.parts,
+    )
+  }
 }
 
 // Where the pigment is, in spoonfuls of black ink.
 pub data Ledger { in_dishes: Fraction, on_paper: Fraction, wasted: Fraction }
 
 pub fn Studio.ledger(self) -> Ledger {
+  claim result.in_dishes.is_ratio(@grains_in_dishes(), @black())
+  claim result.on_paper.is_ratio(@strokes.sum(stroke => stroke.grains.value()), @black())
+  claim result.wasted.is_ratio(@waste_grains.value(), @black())
+
+  // The account that the player reads adds up, and has no negative entry.
+  claim result.adds_up_to(@ink_ground)
+  claim result.in_dishes.top() >= 0 and result.on_paper.top() >= 0 and result.wasted.top() >= 0
+
+  prove every stroke in @strokes { stroke.grains.value() >= 0 }
+  prove @strokes.sum(stroke => stroke.grains.value()) >= 0
+  prove @grains_in_dishes() >= 0
   Ledger {
     in_dishes: Fraction(total(@dishes.map(dish => dish.grains)), @grains_in_black),
     on_paper: Fraction(total(@strokes.map(stroke => stroke.grains)), @grains_in_black),
@@ -276,12 +324,26 @@ pub fn Studio.ledger(self) -> Ledger {
 }
 
 fn total(amounts: [Integer]) -> Integer {
+  claim result.value() == amounts.sum(amount => amount.value())
+
   var sum = Integer.from_int(0)
   for amount in amounts { sum = sum.add(amount) }
   sum
 }
 
 // The rest of this file states the rules for the claims above, apart from the code.
+
+pub spec fn Studio.black(self) -> Int { @grains_in_black.value() }
+
+pub spec fn Studio.grains_in_dishes(self) -> Int { @dishes.sum(dish => dish.grains.value()) }
+
+spec fn Ledger.adds_up_to(self, ground: Int) -> Bool {
+  (a, b, c) = (@in_dishes, @on_paper, @wasted)
+  a.top() * b.bottom() * c.bottom()
+      + b.top() * a.bottom() * c.bottom()
+      + c.top() * a.bottom() * b.bottom()
+    == ground * a.bottom() * b.bottom() * c.bottom()
+}
 
 spec fn Studio.allows(self, move: Move) -> Bool {
   match move {
