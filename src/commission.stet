@@ -1,6 +1,6 @@
 // A puzzle, together with the recipe that shows that it can be solved.
 import ./scene { Scene }
-import ./studio { Brief, Move, Shade, Spoons, Studio }
+import ./studio { Brief, Move, Shade, Spoons, Studio, refusal_is_final }
 
 // The inkstick makes this much more than the recipe needs, so a wasteful painter may still finish.
 const spare_ink = 1
@@ -32,8 +32,20 @@ pub fn completes(brief: Brief, moves: [Move]) -> Bool {
 }
 
 pub fn replay(brief: Brief, moves: [Move]) -> Studio {
+  claim if succeeds {
+    Studio(brief).after_all(moves) == result
+  } else {
+    Studio(brief).after_all(moves) is none
+  }
+
   var studio = Studio(brief)
-  for move in moves { studio.apply(move) }
+  for at, move in moves {
+    invariant Studio(brief).after_all(moves[..at]) == studio
+
+    proof refusal_is_final(Studio(brief), moves, at + 1)
+    studio.apply(move)
+  }
+
   studio
 }
 

@@ -3,7 +3,7 @@ import ./advice
 import ./book
 import ./commission { Commission, replay }
 import ./notation
-import ./studio { Move, Studio }
+import ./studio { Move, Studio, moves_join }
 import ./view
 
 pub type Game {
@@ -13,6 +13,10 @@ pub type Game {
   moves: List<Move> = [],
   hints_given: Int = 0,
 }
+  claim @commission == book.commission(@number)
+
+  // The studio is just what the moves so far leave, whatever was refused, undone or restarted.
+  claim Studio(@commission.brief).after_all(@moves) == @studio
 
 pub type Reply = show(List<Text>) | quit
 
@@ -124,6 +128,8 @@ fn Game.make_moves(edit self, line: Str) -> List<Text> {
 
   var studio = @studio, report = List<Text>()
   for at, move in moves {
+    invariant @studio.after_all(moves[..at]) == studio
+
     if studio.is_finished() { return refuse(moves, at, "the painting is finished.") }
     painted_before = studio.strokes.map(stroke => stroke.is_painted)
     studio.apply(move) catch refusal {
@@ -137,6 +143,7 @@ fn Game.make_moves(edit self, line: Str) -> List<Text> {
     }
   }
 
+  proof moves_join(Studio(@commission.brief), @moves, @studio, moves)
   @studio = studio
   @moves.append(moves)
   if report.is_empty() { @status() } else { report + [""] + @painting_and_status() }

@@ -333,6 +333,36 @@ fn total(amounts: [Integer]) -> Integer {
 
 // The rest of this file states the rules for the claims above, apart from the code.
 
+// Returns the studio that a move would leave, or none if it would be refused. Claims call this,
+// since they can't call `apply`.
+pub fn Studio.after(self, move: Move) -> Studio? {
+  var next = copy self
+  next.apply(move) catch _ { return none }
+  next
+}
+
+pub spec fn Studio.after_all(self, moves: [Move]) -> Studio? {
+  last = moves.last() else return self
+  before = try @after_all(moves[..moves.size - 1])
+  before.after(last)
+}
+
+// Nothing can follow a move that's refused.
+pub proof fn refusal_is_final(start: Studio, moves: [Move], count: Int) {
+  require 0 <= count <= moves.size
+  claim if start.after_all(moves[..count]) is none { start.after_all(moves) is none }
+
+  if count < moves.size { refusal_is_final(start, moves[..moves.size - 1], count) }
+}
+
+// It makes no difference where a list of moves is broken into lines.
+pub proof fn moves_join(start: Studio, first: [Move], middle: Studio, second: [Move]) {
+  require start.after_all(first) == middle
+  claim start.after_all(first + second) == middle.after_all(second)
+
+  if second.size > 0 { moves_join(start, first, middle, second[..second.size - 1]) }
+}
+
 pub spec fn Studio.black(self) -> Int { @grains_in_black.value() }
 
 pub spec fn Studio.grains_in_dishes(self) -> Int { @dishes.sum(dish => dish.grains.value()) }
