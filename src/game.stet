@@ -2,8 +2,8 @@
 import ./advice
 import ./book
 import ./commission { Commission, replay }
-import ./notation
-import ./studio { Move, Studio, moves_join }
+import ./notation { Command }
+import ./studio { Move, Studio, moves_join, refusal_is_final }
 import ./view
 
 pub type Game {
@@ -19,6 +19,8 @@ pub type Game {
   claim Studio(@commission.brief).after_all(@moves) == @studio
 
 pub type Reply = show(List<Text>) | quit
+
+type RefusedLine { explanation: List<Text> }
 
 pub const welcome: List<Text> = [
   "FIVE SHADES OF INK",
@@ -51,24 +53,27 @@ const help: List<Text> = [
 ]
 
 pub fn Game.new(number: book.Number) -> Game {
+  claim result.is_fresh(number)
+
   commission = book.commission(number)
   Game { number, studio: Studio(commission.brief), commission }
 }
 
 pub fn Game.respond(edit self, line: Str) -> Reply {
-  lowered = line.lower_ascii()
-  :show(match lowered.words().list() {
-    ["quit" | "q" | "exit"] => return :quit
-    ["help" | "?"] => help
-    [] | ["look" | "l"] => @look()
-    ["undo" | "u"] => @undo()
-    ["restart"] => @restart()
-    ["hint"] => @hint()
-    ["recipe"] => advice.outline(@commission, @studio.strokes.size)
-    ["next" | "n"] => @open(@number.checked_add(1))
-    ["play", number] => @open(number.to_int())
-    ["play", ..] => @open(none)
-    else => @make_moves(line)
+  claim @follows(old self, notation.parse_command(line))
+
+  :show(match notation.parse_command(line) {
+    :quit => return :quit
+    :help => help
+    :look => @look()
+    :undo => @undo()
+    :restart => @restart()
+    :hint => @hint()
+    :recipe => advice.outline(@commission, @studio.strokes.size)
+    :next => @open(@number.checked_add(1))
+    :play(number) => @open(number)
+    :moves(moves) => @make_moves(moves) catch refused { refused.explanation }
+    :misspelled(misspelling) => [misspelling.advice]
   })
 }
 
@@ -123,17 +128,20 @@ fn Game.hint(edit self) -> List<Text> {
 }
 
 // Makes all of the line's moves, or none of them.
-fn Game.make_moves(edit self, line: Str) -> List<Text> {
-  moves = notation.parse_moves(line) catch misspelling { return [misspelling.advice] }
+fn Game.make_moves(edit self, moves: [Move]) -> List<Text> {
+  claim succeeds == (old self).accepts(moves)
+  claim if succeeds { @has_moves(old self, old @moves + moves) } else { identical(self, old self) }
 
   var studio = @studio, report = List<Text>()
   for at, move in moves {
     invariant @studio.after_all(moves[..at]) == studio
+    invariant every made in 0..at { @is_open_after(moves[..made]) }
 
-    if studio.is_finished() { return refuse(moves, at, "the painting is finished.") }
+    proof refusal_is_final(@studio, moves, at + 1)
+    if studio.is_finished() { fail refusal_of(moves, at, "the painting is finished.") }
     painted_before = studio.strokes.map(stroke => stroke.is_painted)
     studio.apply(move) catch refusal {
-      return refuse(moves, at, view.explain(@commission, studio, refusal))
+      fail refusal_of(moves, at, view.explain(@commission, studio, refusal))
     }
 
     for part, stroke in studio.strokes {
@@ -145,12 +153,52 @@ fn Game.make_moves(edit self, line: Str) -> List<Text> {
 
   proof moves_join(Studio(@commission.brief), @moves, @studio, moves)
   @studio = studio
-  @moves.append(moves)
+  @moves.extend(moves)
   if report.is_empty() { @status() } else { report + [""] + @painting_and_status() }
 }
 
-fn refuse(moves: [Move], at: Size, reason: Str) -> List<Text> {
-  refusal = "You can't {notation.write_move(moves[at])}: {reason}"
-  if moves.size == 1 { return [refusal] }
-  [refusal, "That was move {at + 1} of {moves.size} on the line, so none of them was made."]
+fn refusal_of(moves: [Move], at: Size, reason: Str) -> RefusedLine {
+  var explanation: List<Text> = ["You can't {notation.write_move(moves[at])}: {reason}"]
+  if moves.size > 1 {
+    explanation.push(
+      "That was move {at + 1} of {moves.size} on the line, so none of them was made."
+    )
+  }
+
+  RefusedLine { explanation }
+}
+
+// The rest of this file states the rules for the claims above, apart from the code.
+
+// This is the game that a command should leave.
+spec fn Game.follows(self, before: Game, command: Command) -> Bool {
+  match command {
+    :moves(moves) if before.accepts(moves) => @has_moves(before, before.moves + moves)
+    :undo if before.moves.size > 0 => @has_moves(before, before.moves[..before.moves.size - 1])
+    :restart => @has_moves(before, [])
+    :hint => @number == before.number and @moves == before.moves and @studio == before.studio
+    :next if before.number < Int.max_value() => @is_fresh(before.number + 1)
+    :play(some(number)) if number >= 1 => @is_fresh(number)
+    else => identical(self, before)
+  }
+}
+
+// The rules allow each move in turn, and none comes after the last stroke.
+spec fn Game.accepts(self, moves: [Move]) -> Bool {
+  @studio.after_all(moves) is not none
+    and every made in 0..moves.size { @is_open_after(moves[..made]) }
+}
+
+spec fn Game.is_open_after(self, moves: [Move]) -> Bool {
+  @studio.after_all(moves) is some(studio)
+    and any stroke in studio.strokes { not stroke.is_painted }
+}
+
+// Only the moves have changed, and with them the studio.
+spec fn Game.has_moves(self, before: Game, moves: [Move]) -> Bool {
+  @moves == moves and @number == before.number and @hints_given == before.hints_given
+}
+
+spec fn Game.is_fresh(self, number: Int) -> Bool {
+  @number == number and @moves.size == 0 and @hints_given == 0
 }

@@ -1,4 +1,4 @@
-// How moves are written, both by the player and in recipes, as in "grind A, water A 2, paint A".
+// How commands and moves are written, as in "undo" or "grind A, water A 2, paint A".
 import ./studio { Move, Spoons }
 
 pub table Misspelling | advice: Str {
@@ -11,6 +11,36 @@ pub table Misspelling | advice: Str {
   bad_pour            | "Name two dishes, and perhaps how many spoonfuls, as in: pour A B 2"
   bad_paint           | "Name just the dish to paint from, as in: paint A"
   bad_discard         | "Name a dish, and perhaps how many spoonfuls, as in: discard A 1"
+}
+
+pub type Command =
+  | quit
+  | help
+  | look
+  | undo
+  | restart
+  | hint
+  | recipe
+  | next
+  | play(Int?)  // none if there isn't just one number
+  | moves(List<Move>)
+  | misspelled(Misspelling)
+
+pub fn parse_command(line: Str) -> Command {
+  lowered = line.lower_ascii()
+  match lowered.words().list() {
+    ["quit" | "q" | "exit"] => :quit
+    ["help" | "?"] => :help
+    [] | ["look" | "l"] => :look
+    ["undo" | "u"] => :undo
+    ["restart"] => :restart
+    ["hint"] => :hint
+    ["recipe"] => :recipe
+    ["next" | "n"] => :next
+    ["play", number] => :play(number.to_int())
+    ["play", ..] => :play(none)
+    else => :moves(parse_moves(line) catch misspelling { return :misspelled(misspelling) })
+  }
 }
 
 pub fn parse_moves(line: Str) -> List<Move> {

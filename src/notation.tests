@@ -11,6 +11,24 @@ test "moves are read in either case, with short verbs and loose spacing" {
   ]
 }
 
+test "each command, in each of its spellings" {
+  expect parse_command(each("quit", "q", "exit", " QUIT ")) == :quit
+  expect parse_command(each("help", "?")) == :help
+  expect parse_command(each("look", "L", "", " \t")) == :look
+  expect parse_command(each("Undo", "u")) == :undo
+  expect parse_command("restart") == :restart
+  expect parse_command("hint") == :hint
+  expect parse_command("recipe") == :recipe
+  expect parse_command(each("next", "n")) == :next
+  expect parse_command("Play 7") == :play(7)
+  expect parse_command("G a, w a") == :moves([:grind(0, 1), :water(0, 1)])
+}
+
+test "a line with anything but moves beside its moves is misspelled" {
+  expect parse_command(each("g a, undo", "undo, g a", "g a, stir, w a"))
+    == :misspelled(:unknown_verb)
+}
+
 test "each misspelling" {
   expect parse_moves("stir a") fails :unknown_verb
   expect parse_moves("grind a,") fails :missing_move
