@@ -1,8 +1,8 @@
 // Help for a player who is stuck.
 import ./commission { Commission }
-import ./fraction { Fraction }
+import ./fraction { cross_products_agree }
 import ./notation
-import ./studio { Move, Studio }
+import ./studio { Dish, Move, Shade, Studio, too_little_is_a_dead_end, too_pale_is_a_dead_end }
 import ./view
 
 // The part of a recipe that ends by painting one stroke.
@@ -39,25 +39,45 @@ pub fn outline(commission: Commission, stages_shown: Int) -> List<Text> {
 // Says why the painting can't be finished any more, if there's a plain reason. Some dead ends have
 // none, and go unnoticed.
 pub fn dead_end(commission: Commission, studio: Studio) -> Text? {
-  var needed = Fraction.of(0)
+  // A warning is never false.
+  claim if result is not none { not studio.can_be_finished() }
+
+  // Neither of the two plain reasons is ever missed.
+  claim (result is not none)
+    == (studio.is_short_with(studio.ink_supplied - studio.ink_ground)
+      or any at in 0..studio.strokes.size { studio.has_lost(at) })
+
   for at, stroke in studio.strokes {
-    if stroke.is_painted { continue }
-    if not can_reach(studio, stroke.shade.strength()) {
+    if not stroke.is_painted and not can_reach(studio, stroke.shade) {
+      proof too_pale_is_a_dead_end(studio, at)
       return "the inkstick is gone, and no dish is dark enough for the {view.stroke_name(commission, at)}."
     }
-
-    needed = needed.plus(stroke.shade.strength())
   }
 
-  available = studio.ledger().in_dishes.plus(Fraction.of(studio.ink_left()))
-  if not available.is_below(needed) { return none }
-  "the remaining shades need {needed} of pigment, and only {available} is left."
+  if studio.has_pigment_with(studio.ink_left()) { return none }
+  proof too_little_is_a_dead_end(studio)
+  "the remaining shades need {studio.pigment_needed()} of pigment, and only {studio.pigment_with(studio.ink_left())} is left."
 }
 
 // A blend is never darker than the darkest thing that went into it.
-fn can_reach(studio: Studio, wanted: Fraction) -> Bool {
-  studio.ink_left() > 0
-    or studio.dishes.any(
-      dish => studio.strength(dish) is some(strength) and not strength.is_below(wanted)
-    )
+fn can_reach(studio: Studio, shade: Shade) -> Bool {
+  claim result == not studio.is_too_pale_for(shade)
+
+  studio.ink_left() > 0 or studio.dishes.any(dish => is_dark_enough(studio, dish, shade))
+}
+
+fn is_dark_enough(studio: Studio, dish: Dish, shade: Shade) -> Bool {
+  claim if dish.spoons >= 0 { result == not dish.is_paler_than(shade, studio.black()) }
+
+  strength = studio.strength(dish) else return false
+  wanted = shade.strength()
+  proof cross_products_agree(
+    strength,
+    dish.grains.value(),
+    dish.spoons * studio.black(),
+    wanted,
+    shade.ink,
+    shade.parts,
+  )
+  not strength.is_below(wanted)
 }

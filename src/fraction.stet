@@ -150,6 +150,15 @@ pub proof fn cross_products_agree(x: Fraction, a: Int, b: Int, y: Fraction, c: I
     == (a * d - c * b) * (x.bottom() * y.bottom())
 }
 
+// Two fractions add up as any other terms for the same values do.
+pub proof fn sums_agree(x: Fraction, a: Int, b: Int, y: Fraction, c: Int, d: Int, sum: Fraction) {
+  require x.is_ratio(a, b) and y.is_ratio(c, d)
+  require sum.is_ratio(x.top() * y.bottom() + y.top() * x.bottom(), x.bottom() * y.bottom())
+  claim sum.is_ratio(a * d + c * b, b * d)
+
+  prove (sum.top() * (b * d) - (a * d + c * b) * sum.bottom()) * (x.bottom() * y.bottom()) == 0
+}
+
 proof fn lowest_bottom(top: Int, bottom: Int, other: Terms) {
   require are_lowest_terms(top, bottom) and other.bottom > 0
   claim if top * other.bottom == other.top * bottom { bottom <= other.bottom }

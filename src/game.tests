@@ -144,6 +144,15 @@ test "having exactly enough pigment isn't a dead end" {
   expect game.say("w a").contains("Dead end")
 }
 
+test "a dish that's exactly dark enough isn't a dead end, and nor is a painted shade" {
+  var game = Game(1)
+  expect not game.say("g a, d a, g b, w b").contains("Dead end")
+  expect game.say("w b").contains("no dish is dark enough for the pine 1/2.")
+
+  _ = game.say("undo")
+  expect not game.say("paint b, w b").contains("Dead end")
+}
+
 test "next and play begin another commission afresh" {
   var game = Game(1)
   _ = game.say("g a")

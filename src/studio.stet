@@ -1,6 +1,8 @@
 // The rules of the game: the dishes, the paper, the waste jar, and the moves among them.
+part proofs/studio
+
 import big { Integer }
-import ./fraction { Fraction, cross_products_agree, equal_values_are_equal }
+import ./fraction { Fraction, cross_products_agree, equal_values_are_equal, sums_agree }
 
 pub type Spoons = Int where it >= 1
 
@@ -130,8 +132,7 @@ fn Studio.pour(edit self, from: Size, to: Size, spoons: Spoons) {
   prove 0 <= grains_each.value() * spoons <= spoons * @grains_in_black.value()
   @dishes[to].fill(spoons, grains_each)
   prove @dishes[to].is_a_gray(@grains_in_black)
-  proof moved_share(old self, split, from, to, spoons, grains_each)
-  proof moved_share(old self, split, from, from, -spoons, grains_each)
+  proof moved_shares(old self, split, self, :pour(from, to, spoons), from, grains_each)
 }
 
 fn Studio.paint(edit self, dish: Size) {
@@ -169,9 +170,11 @@ fn Studio.discard(edit self, dish: Size, amount: Spoons?) {
   spoons = amount else @dishes[dish].spoons
 
   grains_each = @share_evenly(dish)
+  spec split = self
   proof remainder_is_a_gray(@dishes[dish], spoons, grains_each, @grains_in_black)
   @dishes[dish].draw(spoons, grains_each)
   @waste_grains = @waste_grains.add(grains_each.mul_int(spoons))
+  proof moved_shares(old self, split, self, :discard(dish, amount), dish, grains_each)
 }
 
 fn Studio.check_room(self, dish: Size, spoons: Spoons) {
@@ -323,6 +326,56 @@ pub fn Studio.ledger(self) -> Ledger {
   }
 }
 
+// The pigment that the unpainted strokes will take, in spoonfuls of black ink.
+pub fn Studio.pigment_needed(self) -> Fraction {
+  claim result.is_ratio(need_of(@strokes).0, need_of(@strokes).1)
+
+  var needed = Fraction.of(0)
+  for at, stroke in @strokes {
+    invariant needed.is_ratio(need_of(@strokes[..at]).0, need_of(@strokes[..at]).1)
+
+    if stroke.is_painted { continue }
+    strength = stroke.shade.strength()
+    sum = needed.plus(strength)
+    proof sums_agree(
+      needed,
+      need_of(@strokes[..at]).0,
+      need_of(@strokes[..at]).1,
+      strength,
+      stroke.shade.ink,
+      stroke.shade.parts,
+      sum,
+    )
+    needed = sum
+  }
+
+  needed
+}
+
+// The pigment in the dishes, together with this many spoonfuls of fresh ink.
+pub fn Studio.pigment_with(self, ink: Int) -> Fraction {
+  claim result.is_ratio(@grains_in_dishes() + ink * @black(), @black())
+
+  in_dishes = total(@dishes.map(dish => dish.grains))
+  Fraction(in_dishes.add(@grains_in_black.mul_int(ink)), @grains_in_black)
+}
+
+// Returns true if the dishes and this much fresh ink have pigment enough for the unpainted strokes.
+pub fn Studio.has_pigment_with(self, ink: Int) -> Bool {
+  claim result == not @is_short_with(ink)
+
+  (available, needed) = (@pigment_with(ink), @pigment_needed())
+  proof cross_products_agree(
+    available,
+    @grains_in_dishes() + ink * @black(),
+    @black(),
+    needed,
+    need_of(@strokes).0,
+    need_of(@strokes).1,
+  )
+  not available.is_below(needed)
+}
+
 fn total(amounts: [Integer]) -> Integer {
   claim result.value() == amounts.sum(amount => amount.value())
 
@@ -347,20 +400,38 @@ pub spec fn Studio.after_all(self, moves: [Move]) -> Studio? {
   before.after(last)
 }
 
-// Nothing can follow a move that's refused.
-pub proof fn refusal_is_final(start: Studio, moves: [Move], count: Int) {
-  require 0 <= count <= moves.size
-  claim if start.after_all(moves[..count]) is none { start.after_all(moves) is none }
-
-  if count < moves.size { refusal_is_final(start, moves[..moves.size - 1], count) }
+// Some list of moves, however long, paints all the strokes that are left.
+pub spec fn Studio.can_be_finished(self) -> Bool {
+  any moves: List<Move> { @is_finished_by(moves) }
 }
 
-// It makes no difference where a list of moves is broken into lines.
-pub proof fn moves_join(start: Studio, first: [Move], middle: Studio, second: [Move]) {
-  require start.after_all(first) == middle
-  claim start.after_all(first + second) == middle.after_all(second)
+pub spec fn Studio.is_finished_by(self, moves: [Move]) -> Bool {
+  @after_all(moves) is some(end) and every stroke in end.strokes { stroke.is_painted }
+}
 
-  if second.size > 0 { moves_join(start, first, middle, second[..second.size - 1]) }
+// There's no ink to grind, and each dish is empty or paler than this shade.
+pub spec fn Studio.is_too_pale_for(self, shade: Shade) -> Bool {
+  @ink_ground == @ink_supplied and every dish in @dishes { dish.is_paler_than(shade, @black()) }
+}
+
+pub spec fn Dish.is_paler_than(self, shade: Shade, black: Int) -> Bool {
+  @spoons == 0 or @grains.value() * shade.parts < shade.ink * @spoons * black
+}
+
+// The dishes and this much fresh ink together have less pigment than the unpainted strokes take.
+pub spec fn Studio.is_short_with(self, ink: Int) -> Bool {
+  (top, bottom) = need_of(@strokes)
+  (@grains_in_dishes() + ink * @black()) * bottom < top * @black()
+}
+
+// The sum of the unpainted shades, as a numerator and a denominator.
+pub spec fn need_of(strokes: [Stroke]) -> (Int, Int) {
+  claim result.1 > 0
+
+  last = strokes.last() else return (0, 1)
+  (top, bottom) = need_of(strokes[..strokes.size - 1])
+  if last.is_painted { return (top, bottom) }
+  (top * last.shade.parts + last.shade.ink * bottom, bottom * last.shade.parts)
 }
 
 pub spec fn Studio.black(self) -> Int { @grains_in_black.value() }
@@ -411,6 +482,12 @@ spec fn Studio.follows(self, before: Studio, move: Move) -> Bool {
     and @ink_ground == before.ink_ground + ground
     and @is_blended(before, move)
     and @has_right_strokes(before, move)
+    and @keeps_waste_of(before)
+}
+
+// Nothing comes back out of the waste jar.
+spec fn Studio.keeps_waste_of(self, before: Studio) -> Bool {
+  @waste_grains.value() * before.black() >= before.waste_grains.value() * @black()
 }
 
 // Painting adds a stroke of exactly the dish's shade, and nothing else changes the paper.
@@ -432,6 +509,7 @@ spec fn Studio.has_right_strokes(self, before: Studio, move: Move) -> Bool {
 spec fn Studio.is_same_as(self, before: Studio) -> Bool {
   @has_same_brief(before)
     and @ink_ground == before.ink_ground
+    and @waste_grains.value() * before.black() == before.waste_grains.value() * @black()
     and every at, stroke in @strokes { stroke.is_painted == before.strokes[at].is_painted }
     and every at, dish in @dishes {
       dish.spoons == before.dishes[at].spoons
@@ -503,6 +581,36 @@ proof fn spoonful_has_the_shade(
 }
 
 // Moving spoonfuls after a split moves the same share of the pigment as it would have before.
+proof fn moved_shares(
+  before: Studio,
+  split: Studio,
+  end: Studio,
+  move: Move,
+  from: Size,
+  each: Integer,
+) {
+  require split.is_same_as(before) and from < split.dishes.size
+  require move is :pour(source, _, _) | :discard(source, _) and source == from
+  require each.value() * split.dishes[from].spoons == split.dishes[from].grains.value()
+  require end.black() == split.black() and end.dishes.size == split.dishes.size
+  require every at, dish in end.dishes {
+    flow = before.flow_into(at, move)
+    dish.spoons == split.dishes[at].spoons + flow
+      and dish.grains.value() == split.dishes[at].grains.value() + each.value() * flow
+  }
+
+  claim end.is_blended(before, move)
+
+  (grains, spoons) = before.source(move)
+  prove every at, dish in end.dishes {
+    dish.grains.value() * spoons * before.black()
+      == (before.dishes[at].grains.value() * spoons + before.flow_into(at, move) * grains)
+        * end.black()
+  } by {
+    moved_share(before, split, from, at, before.flow_into(at, move), each)
+  }
+}
+
 proof fn moved_share(
   before: Studio,
   split: Studio,
