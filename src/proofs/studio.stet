@@ -1,5 +1,77 @@
-// What holds after any number of moves.
+// The studio's lemmas: first those about one move, and then those about any number of moves.
 part of studio
+
+// What's left after some spoonfuls are drawn is still between water and black.
+proof fn remainder_is_a_gray(dish: Dish, drawn: Int, each: Integer, black: Integer) {
+  require drawn <= dish.spoons and 0 <= each.value() <= black.value()
+  require dish.grains.value() == each.value() * dish.spoons
+  claim 0 <= dish.grains.value() - each.value() * drawn <= (dish.spoons - drawn) * black.value()
+}
+
+// A spoonful from a dish of some shade has that shade, even if the grains were split in between.
+proof fn spoonful_has_the_shade(
+  before: Dish,
+  black_before: Integer,
+  after: Dish,
+  black: Integer,
+  each: Integer,
+  shade: Shade,
+) {
+  require before.spoons > 0 and black_before.value() > 0
+  require before.grains.value() * shade.parts == shade.ink * before.spoons * black_before.value()
+  require after.grains.value() * black_before.value() == before.grains.value() * black.value()
+  require after.grains.value() == each.value() * before.spoons
+  claim each.value() * shade.parts == shade.ink * black.value()
+}
+
+// Moving spoonfuls after a split moves the same share of the pigment as it would have before.
+proof fn moved_shares(
+  before: Studio,
+  split: Studio,
+  end: Studio,
+  move: Move,
+  from: Size,
+  each: Integer,
+) {
+  require split.is_same_as(before) and from < split.dishes.size
+  require move is :pour(source, _, _) | :discard(source, _) and source == from
+  require each.value() * split.dishes[from].spoons == split.dishes[from].grains.value()
+  require end.black() == split.black() and end.dishes.size == split.dishes.size
+  require every at, dish in end.dishes {
+    flow = before.flow_into(at, move)
+    dish.spoons == split.dishes[at].spoons + flow
+      and dish.grains.value() == split.dishes[at].grains.value() + each.value() * flow
+  }
+
+  claim end.is_blended(before, move)
+
+  (grains, spoons) = before.source(move)
+  prove every at, dish in end.dishes {
+    dish.grains.value() * spoons * before.black()
+      == (before.dishes[at].grains.value() * spoons + before.flow_into(at, move) * grains)
+        * end.black()
+  } by {
+    moved_share(before, split, from, at, before.flow_into(at, move), each)
+  }
+}
+
+proof fn moved_share(
+  before: Studio,
+  split: Studio,
+  from: Size,
+  at: Size,
+  flow: Int,
+  each: Integer,
+) {
+  require split.is_same_as(before) and from < split.dishes.size and at < split.dishes.size
+  require each.value() * split.dishes[from].spoons == split.dishes[from].grains.value()
+
+  spec source = before.dishes[from]
+  claim (split.dishes[at].grains.value() + each.value() * flow) * source.spoons
+      * before.grains_in_black.value()
+    == (before.dishes[at].grains.value() * source.spoons + flow * source.grains.value())
+      * split.grains_in_black.value()
+}
 
 // Nothing can follow a move that's refused.
 pub proof fn refusal_is_final(start: Studio, moves: [Move], count: Int) {
