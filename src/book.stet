@@ -55,10 +55,13 @@ const pages: List<Page> = [
   },
 ]
 
+fn Page.commission(self) -> Commission {
+  recipe = notation.parse_moves(@recipe) catch _ { panic("a recipe is misspelled") }
+  shades = @shades.map(((ink, parts)) => Shade { ink, parts })
+  Commission.of(@scene, @capacities, shades, recipe) else panic("a recipe doesn't suit its page")
+}
+
 pub fn commission(number: Number) -> Commission {
-  page = pages.get(number - 1)
-    else return inventor.invent(number, Scene.all[(number - 1) % Scene.all.size])
-  recipe = notation.parse_moves(page.recipe) catch _ { panic("a recipe is misspelled") }
-  shades = page.shades.map(((ink, parts)) => Shade { ink, parts })
-  Commission(page.scene, page.capacities, shades, recipe)
+  if pages.get(number - 1) is some(page) { return page.commission() }
+  inventor.invent(number, Scene.all[(number - 1) % Scene.all.size])
 }

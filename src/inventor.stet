@@ -1,8 +1,7 @@
 // Makes up commissions. It mixes at random and orders whichever shades turn up, so the recipe comes
 // first and the puzzle is fitted to it.
 import random { Rng }
-import ./commission { Commission, completes, ink_spent }
-import ./fraction { Fraction }
+import ./commission { Commission, completes }
 import ./scene { Scene }
 import ./studio { Brief, Move, Shade, Spoons, Studio }
 
@@ -30,9 +29,8 @@ pub fn invent(seed: Int, scene: Scene) -> Commission {
     draft = improvise(edit rng, blank, scene.parts.size) else continue
     shades = darkest_first(draft.shades)
     recipe = shortened(Brief { ..copy blank, shades }, draft.recipe)
-    if is_thrifty(shades, recipe) and recipe.count(move => move is :pour(_, _, _)) >= min_pours {
-      return Commission(scene, capacities, shades, recipe)
-    }
+    if recipe.count(move => move is :pour(_, _, _)) < min_pours { continue }
+    if Commission.of(scene, capacities, shades, recipe) is some(commission) { return commission }
   }
 }
 
@@ -140,11 +138,4 @@ fn combined(first: Move, second: Move) -> Move? {
     (:pour(a, b, _), :pour(c, d, n)) if b == c => :pour(a, d, n)
     else => none
   }
-}
-
-// Returns true if one spoonful less of ink would be too little pigment for the strokes alone.
-fn is_thrifty(shades: [Shade], recipe: [Move]) -> Bool {
-  var on_paper = Fraction.of(0)
-  for shade in shades { on_paper = on_paper.plus(shade.strength()) }
-  Fraction.of(ink_spent(recipe) - 1).is_below(on_paper)
 }

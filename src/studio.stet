@@ -409,6 +409,15 @@ pub spec fn Studio.is_finished_by(self, moves: [Move]) -> Bool {
   @after_all(moves) is some(end) and every stroke in end.strokes { stroke.is_painted }
 }
 
+// If these moves finish the painting, at least this much ink has been ground by then.
+pub spec fn Studio.takes_at_least(self, ink: Int, moves: [Move]) -> Bool {
+  if @is_finished_by(moves) {
+    @after_all(moves) is some(end) and end.ink_ground >= ink
+  } else {
+    true
+  }
+}
+
 // There's no ink to grind, and each dish is empty or paler than this shade.
 pub spec fn Studio.is_too_pale_for(self, shade: Shade) -> Bool {
   @ink_ground == @ink_supplied and every dish in @dishes { dish.is_paler_than(shade, @black()) }
