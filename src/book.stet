@@ -61,7 +61,19 @@ fn Page.commission(self) -> Commission {
   Commission.of(@scene, @capacities, shades, recipe) else panic("a recipe doesn't suit its page")
 }
 
+// With the hardest dishes and ink, about one draft in six is good, so it's most unlikely that any
+// number runs out. A lower limit would change the puzzle of each number that did.
+const max_drafts = 1000
+
 pub fn commission(number: Number) -> Commission {
-  if pages.get(number - 1) is some(page) { return page.commission() }
-  inventor.invent(number, Scene.all[(number - 1) % Scene.all.size])
+  claim terminates
+
+  commission_within(number, max_drafts)
+}
+
+// If the inventor finds nothing, the page with the same scene stands in.
+fn commission_within(number: Number, drafts: Size) -> Commission {
+  page = pages[(number - 1) % pages.size]
+  if number <= pages.size { return page.commission() }
+  inventor.invent(number, page.scene, drafts) else page.commission()
 }

@@ -26,6 +26,17 @@ test "any number gives a fair puzzle, and the same one each time" (number: Numbe
   expect commission(number) == commission(number)
 }
 
+test "if the inventor gives up, the number gets the hand-picked puzzle of its scene" {
+  number = each(7, 8, 9, 10, 11, 12, Int.max_value())
+  stand_in = commission_within(number, 0)
+  expect stand_in == commission((number - 1) % 6 + 1)
+  expect stand_in.scene == commission(number).scene
+}
+
+test "the inventor needs far fewer drafts than it's allowed" (number: Number) {
+  expect inventor.invent(number, :mist, max_drafts / 5) is not none
+}
+
 fn puzzle(number: Number) -> Text {
   found = commission(number)
   shades = found.brief.shades.map(shade => "{shade.strength()}").join(" ")

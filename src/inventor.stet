@@ -19,19 +19,25 @@ const tries_per_shade = 100
 // A mixing session so far. Its studio has no strokes, so a discarded spoonful stands in for each.
 type Draft { studio: Studio, shades: List<Shade> = [], recipe: List<Move> = [] }
 
+// Returns none if that many drafts all come to nothing.
+//
 // The same seed always gives the same commission. Draw only with `rng.below`, since the library
 // promises that its numbers won't change in a later release, and doesn't for `between` or `choice`.
-pub fn invent(seed: Int, scene: Scene) -> Commission {
+pub fn invent(seed: Int, scene: Scene, drafts: Size) -> Commission? {
+  claim if result is some(commission) { commission.scene == scene }
+
   var rng = random.new(seed)
   capacities = dish_sets[rng.below(dish_sets.size)]
   blank = Brief { capacities, shades: [], ink: 2 + rng.below(2) }
-  loop {
+  for _ in 0..drafts {
     draft = improvise(edit rng, blank, scene.parts.size) else continue
     shades = darkest_first(draft.shades)
     recipe = shortened(Brief { ..copy blank, shades }, draft.recipe)
     if recipe.count(move => move is :pour(_, _, _)) < min_pours { continue }
     if Commission.of(scene, capacities, shades, recipe) is some(commission) { return commission }
   }
+
+  none
 }
 
 fn improvise(edit rng: Rng, brief: Brief, shade_count: Size) -> Draft? {
@@ -99,6 +105,8 @@ fn darkest_first(shades: [Shade]) -> List<Shade> {
 // Takes out the aimless moves that mixing at random leaves in a recipe.
 fn shortened(brief: Brief, take recipe: List<Move>) -> List<Move> {
   while shortcuts(recipe).first_where(shorter => completes(brief, shorter)) is some(shorter) {
+    decreases recipe.size
+
     recipe = shorter
   }
 
@@ -107,6 +115,8 @@ fn shortened(brief: Brief, take recipe: List<Move>) -> List<Move> {
 
 // Lists each way to drop one move, to drop two, or to do two as one.
 fn shortcuts(recipe: [Move]) -> List<List<Move>> {
+  claim every shorter in result { shorter.size < recipe.size }
+
   var found = List<List<Move>>()
   for later, move in recipe {
     if move is :paint(_) { continue }

@@ -9,5 +9,6 @@ test "a recipe loses its idle moves, its repeats and its detours" {
 }
 
 test "invented commissions differ from one another" {
-  expect Set.of(List.filled_by(20, seed => invent(seed, :mist).brief.shades)).size == 20
+  found = List.filled_by(20, seed => invent(seed, :mist, 1000) else panic("nothing was invented"))
+  expect Set.of(found.map(commission => commission.brief.shades)).size == 20
 }
