@@ -20,6 +20,16 @@ test "the table shows each dish, the shades to paint and where the pigment is" {
     """
 }
 
+test "help names each move and each other command" {
+  var game = Game(1)
+  named = game.say("help")
+    .lines()
+    .filter(line => line.starts_with("  "))
+    .map(line => line.trim().cut(' ').0)
+  expect named.join(" ")
+    == "grind water pour paint discard undo restart hint recipe look next play quit"
+}
+
 test "a refusal says why" {
   var game = Game(1)
   expect game.say("w c") == "You can't water C: there's no dish C."
