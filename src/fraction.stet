@@ -145,9 +145,6 @@ pub proof fn cross_products_agree(x: Fraction, a: Int, b: Int, y: Fraction, c: I
   require b > 0 and d > 0 and x.is_ratio(a, b) and y.is_ratio(c, d)
   claim x.is_ratio(y.top(), y.bottom()) == (a * d == c * b)
   claim (x.top() * y.bottom() < y.top() * x.bottom()) == (a * d < c * b)
-
-  prove (x.top() * y.bottom() - y.top() * x.bottom()) * (b * d)
-    == (a * d - c * b) * (x.bottom() * y.bottom())
 }
 
 // Two fractions add up as any other terms for the same values do.
@@ -155,8 +152,6 @@ pub proof fn sums_agree(x: Fraction, a: Int, b: Int, y: Fraction, c: Int, d: Int
   require x.is_ratio(a, b) and y.is_ratio(c, d)
   require sum.is_ratio(x.top() * y.bottom() + y.top() * x.bottom(), x.bottom() * y.bottom())
   claim sum.is_ratio(a * d + c * b, b * d)
-
-  prove (sum.top() * (b * d) - (a * d + c * b) * sum.bottom()) * (x.bottom() * y.bottom()) == 0
 }
 
 proof fn lowest_bottom(top: Int, bottom: Int, other: Terms) {
@@ -173,11 +168,4 @@ proof fn exact_quotient(number: Int, factor: Int, quotient: Int) {
 proof fn no_common_factor(top: Int, bottom: Int, x: Int, y: Int) {
   require bottom > 0
   claim if top * x + bottom * y == 1 { are_lowest_terms(top, bottom) }
-
-  if top * x + bottom * y != 1 { return }
-  prove every other: Terms {
-    if other.bottom > 0 and top * other.bottom == other.top * bottom { bottom <= other.bottom }
-  } by {
-    prove other.bottom == bottom * (other.top * x + other.bottom * y)
-  }
 }

@@ -126,12 +126,10 @@ fn Studio.pour(edit self, from: Size, to: Size, spoons: Spoons) {
 
   grains_each = @share_evenly(from)
   spec split = self
-  proof remainder_is_a_gray(@dishes[from], spoons, grains_each, @grains_in_black)
   @dishes[from].draw(spoons, grains_each)
   prove @dishes[from].is_a_gray(@grains_in_black)
   prove 0 <= grains_each.value() * spoons <= spoons * @grains_in_black.value()
   @dishes[to].fill(spoons, grains_each)
-  prove @dishes[to].is_a_gray(@grains_in_black)
   proof moved_shares(old self, split, self, :pour(from, to, spoons), from, grains_each)
 }
 
@@ -332,8 +330,6 @@ pub fn Studio.pigment_needed(self) -> Fraction {
 
   var needed = Fraction.of(0)
   for at, stroke in @strokes {
-    invariant needed.is_ratio(need_of(@strokes[..at]).0, need_of(@strokes[..at]).1)
-
     if stroke.is_painted { continue }
     strength = stroke.shade.strength()
     sum = needed.plus(strength)
@@ -365,14 +361,6 @@ pub fn Studio.has_pigment_with(self, ink: Int) -> Bool {
   claim result == not @is_short_with(ink)
 
   (available, needed) = (@pigment_with(ink), @pigment_needed())
-  proof cross_products_agree(
-    available,
-    @grains_in_dishes() + ink * @black(),
-    @black(),
-    needed,
-    need_of(@strokes).0,
-    need_of(@strokes).1,
-  )
   not available.is_below(needed)
 }
 

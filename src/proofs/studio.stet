@@ -209,7 +209,6 @@ proof fn more_is_ground(
   claim ground > ink
 
   prove top * black * end_black <= (in_dishes + ground * black) * bottom * end_black
-  prove top * black <= (in_dishes + ground * black) * bottom
 }
 
 pub proof fn too_little_is_a_dead_end(start: Studio) {
