@@ -12,8 +12,11 @@
 3. Mixtures blend completely: each spoonful that I take from a dish carries an equal share of its
    pigment, and nothing is ever rounded, however long I mix.
 4. No dish holds more than it has room for, and I can't grind more ink than I was given.
-5. A move that's refused costs me nothing.
+5. A move or a line that's refused costs me nothing, and the table is always what my moves so far
+   would leave, after undo and restart too.
 6. Every commission has a recipe that fits its dishes and its ink.
+7. I'm never told of a dead end while the painting can still be finished.
+8. A commission's number always gives the same puzzle, in later versions too.
 
 ## Other rules
 - The inkstick makes one spoonful more than the recipe needs, and never more than four.
@@ -25,5 +28,6 @@
 - The game warns of a dead end when too little pigment is left, or when the inkstick is gone and no
   dish is dark enough. It doesn't notice other dead ends, and play may go on after a warning.
 - Hints follow the recipe from clean dishes, not from the player's position. They cost nothing.
-- A commission's number always gives the same puzzle. Nothing is saved between runs.
+- If 1,000 tries invent no puzzle for a number, it gets the hand-picked one with the same picture.
+- Nothing is saved between runs.
 - Commands may be in either case, and a blank line is the same as `look`. The end of input quits.

@@ -36,18 +36,52 @@ With no number, a move takes one spoonful, but `discard` takes them all. Commas 
 
 ## What's proved
 For any dishes, shades and moves (src/studio.stet):
-- All the pigment that was ground is in the dishes, on the paper or in the waste jar.
+- All the pigment that was ground is in the dishes, on the paper or in the waste jar, and none
+  comes back out of the jar.
 - A dish can paint a stroke if and only if it has exactly the shade of one that's still unpainted.
 - Each spoonful that's moved carries an exactly equal share of its dish's pigment.
 - No dish overflows, and no more ink is ground than was supplied.
 - The studio refuses a move only if it breaks a rule, and a refused move changes nothing.
+- A picture counts as finished if and only if every stroke is painted.
+
+For the numbers that you read (src/studio.stet, src/fraction.stet):
+- A dish's strength is exactly its share of black, and it's the same fraction as a shade's if and
+  only if the two match.
+- Each entry of the pigment account is exact, none is negative, and they add up to the ink ground.
+- Fractions add, subtract and compare exactly, are always in their lowest terms, and are written
+  with the right digits. Putting each in its place on the screen is only tested.
+
+For each line that you type, once it has been read as a command (src/game.stet):
+- A line's moves are all made if the rules allow each in turn and none comes after the last stroke.
+  Otherwise nothing changes, as with a misspelled line, `look`, `help` or `recipe`.
+- The studio is always just what your moves so far would leave, from clean dishes. `undo` takes off
+  the last move, `restart` takes off all of them, and `hint` takes off none.
+- `next` and `play` begin that number's commission afresh.
+
+For advice and commissions (src/advice.stet, src/book.stet):
+- A dead-end warning is never false: no moves, however many, could finish that painting.
+- There's a warning to give whenever too little pigment is left, or the inkstick is gone and no dish
+  is dark enough for some shade. Its wording, and that it's shown, are only tested.
+- Opening a commission always comes to an end.
+
+These proofs say nothing about a crash, such as running out of memory, and they rely on the claims
+of Stet's library of big integers.
 
 ## What's checked as it runs
-Each time that a commission is opened, its recipe is played through by the same rules as yours. One
-that didn't fit the dishes and the ink, or left a stroke unpainted, would stop the program.
+Each time that a commission is opened, its recipe is played through by the same rules as yours, and
+its ink is set against the pigment that its strokes take (src/commission.stet). It's proved that
+every commission in play has passed that check, and that passing it means this:
+- The recipe fits the dishes, paints all five strokes and leaves one spoonful of at most four.
+- No moves could finish the painting with less ink than the recipe's.
+
+The inventor drops a draft that fails. If all of its 1,000 drafts did, a hand-picked commission
+would stand in. A hand-picked one that failed would stop the program, and all six are tested.
 
 ## What's only tested
-- That a commission is found for each number, and that none can be done with less ink than its
-  recipe's. The first thousand are played through, and some larger numbers are sampled.
-- Reading commands, and all that's printed, including the fractions in their lowest terms.
-- Lines of several moves, undo, hints, the dead-end warning and noticing that a picture is finished.
+- That a number keeps its puzzle: 16 are written out in src/book.tests, and test/puzzles.py has
+  digests of the first 4,000 and of 1,000 very large ones.
+- That the inventor doesn't crash or run out of drafts, for those numbers and some random ones.
+- Reading commands and moves.
+- All that's printed. test/screens.py plays 150 commissions at random, and compares the dishes, the
+  account, the warnings, the near misses and the final comparison with a plain model's.
+- Hints, and that each of the first thousand recipes can be typed back in as it's printed.
