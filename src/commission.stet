@@ -33,11 +33,12 @@ pub fn Commission.of(
 
   spent = ink_spent(recipe)
   brief = Brief { capacities, shades, ink: spent + spare_ink }
-  if brief.ink > max_ink or not completes(brief, recipe) { return none }
+  if brief.ink > max_ink { return none }
 
   // One spoonful less has to be too little pigment for the strokes alone.
   start = Studio(brief)
   if start.has_pigment_with(spent - 1) { return none }
+  if not completes(brief, recipe) { return none }
 
   proof ink_spent_is_ground(start, recipe)
   prove every moves: List<Move> { start.takes_at_least(spent, moves) } by {

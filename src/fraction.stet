@@ -11,6 +11,7 @@ pub fn Fraction.new(numerator: Integer, denominator: Integer) -> Fraction {
   claim result.is_ratio(numerator.value(), denominator.value())
 
   common = greatest_common_factor(numerator, denominator)
+  if common.to_int() == 1 { return Fraction { numerator, denominator } }
   Fraction { numerator: divide(numerator, common), denominator: divide(denominator, common) }
 }
 
@@ -28,10 +29,11 @@ fn greatest_common_factor(a: Integer, b: Integer) -> Integer {
   claim are_lowest_terms(a.value() / result.value(), b.value() / result.value())
   claim terminates
 
-  var last = copy a, next = copy b
+  // A strength is at most 1, so starting with `b` saves a division.
+  var last = copy b, next = a.abs()
 
   // `a` and `b` can always be put together again from `last` and `next`, in these amounts.
-  spec var of_a = (1, 0), of_b = (0, 1)
+  spec var of_a = (0, if a.value() < 0 { -1 } else { 1 }), of_b = (1, 0)
   while last.div_rem_floor(next) is some(division) {
     invariant next.value() > 0 or (next.value() == 0 and last.value() > 0)
     invariant a.value() == of_a.0 * last.value() + of_a.1 * next.value()
