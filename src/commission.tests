@@ -27,6 +27,11 @@ test "a commission needs a recipe that finishes it, and that wastes no spoonful 
   expect halves([2], "g a, d a, " + recipe) is none
 }
 
+test "a recipe can't go on after its last stroke, since a player can't" {
+  recipe = "g a" + ", w a, paint a".repeat(5)
+  expect halves([2, 3], "{recipe}, {each("w a", "p a b", "d a")}") is none
+}
+
 test "a commission never has more than four spoonfuls of ink" {
   shades = List.filled(5, Shade { ink: each(3, 4), parts: 5 })
   ink = shades[0].ink
