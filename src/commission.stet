@@ -19,6 +19,9 @@ pub type Commission {
   claim Studio(@brief).is_finished_by(@recipe)
   claim Studio(@brief).after_all(@recipe) is some(end) and end.ink_ground == @brief.ink - 1
 
+  // No move comes after the last stroke.
+  claim every made in 0..@recipe.size { not Studio(@brief).is_finished_by(@recipe[..made]) }
+
   // It can't be done with less.
   claim every moves: List<Move> { Studio(@brief).takes_at_least(@brief.ink - 1, moves) }
 

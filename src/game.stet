@@ -55,6 +55,9 @@ const help: List<Text> = [
 pub fn Game.new(number: book.Number) -> Game {
   claim result.is_fresh(number)
 
+  // The recipe is one that the player could type.
+  claim result.accepts(result.commission.recipe)
+
   commission = book.commission(number)
   Game { number, studio: Studio(commission.brief), commission }
 }
