@@ -1,6 +1,9 @@
 // A puzzle, together with the recipe that shows that it can be solved.
 import ./scene { Scene }
-import ./studio { Brief, Move, Shade, Spoons, Studio, finishing_takes_more, refusal_is_final }
+import ./studio {
+  Brief, Move, Shade, Spoons, Studio, finishing_takes_more, refusal_is_final,
+  unfinished_until_last_stroke,
+}
 
 // The inkstick makes this much more than the recipe needs, so a wasteful painter may still finish.
 const spare_ink = 1
@@ -43,7 +46,14 @@ pub fn Commission.of(
   if start.has_pigment_with(spent - 1) { return none }
   if not completes(brief, recipe) { return none }
 
+  // A finished painting takes no more moves.
+  if recipe.last() is not some(:paint(_)) { return none }
+
   proof ink_spent_is_ground(start, recipe)
+  prove every made in 0..recipe.size { not start.is_finished_by(recipe[..made]) } by {
+    unfinished_until_last_stroke(start, recipe, made)
+  }
+
   prove every moves: List<Move> { start.takes_at_least(spent, moves) } by {
     if start.is_finished_by(moves) { finishing_takes_more(start, spent - 1, moves) }
   }

@@ -59,7 +59,14 @@ pub fn Game.new(number: book.Number) -> Game {
   claim result.accepts(result.commission.recipe)
 
   commission = book.commission(number)
-  Game { number, studio: Studio(commission.brief), commission }
+  studio = Studio(commission.brief)
+  prove every made in 0..commission.recipe.size {
+    studio.after_all(commission.recipe[..made]) is not none
+  } by {
+    refusal_is_final(studio, commission.recipe, made)
+  }
+
+  Game { number, commission, studio }
 }
 
 pub fn Game.respond(edit self, line: Str) -> Reply {

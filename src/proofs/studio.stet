@@ -89,6 +89,22 @@ pub proof fn moves_join(start: Studio, first: [Move], middle: Studio, second: [M
   if second.size > 0 { moves_join(start, first, middle, second[..second.size - 1]) }
 }
 
+// If the last move paints a stroke, none of the moves before it finished the painting.
+pub proof fn unfinished_until_last_stroke(start: Studio, moves: [Move], made: Int) {
+  require 0 <= made < moves.size
+  require moves.last() is some(:paint(_)) and start.after_all(moves) is not none
+  claim not start.is_finished_by(moves[..made])
+
+  if start.is_finished_by(moves[..made]) { stays_finished(start, moves[..moves.size - 1], made) }
+}
+
+proof fn stays_finished(start: Studio, moves: [Move], made: Int) {
+  require 0 <= made <= moves.size and start.is_finished_by(moves[..made])
+  claim start.after_all(moves) is none or start.is_finished_by(moves)
+
+  if made < moves.size { stays_finished(start, moves[..moves.size - 1], made) }
+}
+
 // A shade that's darker than everything in the studio is never painted.
 pub proof fn too_pale_is_a_dead_end(start: Studio, stroke: Size) {
   require stroke < start.strokes.size and start.has_lost(stroke)
