@@ -72,6 +72,7 @@ pub fn Studio.new(brief: Brief) -> Studio {
   claim result.ink_supplied == brief.ink and result.ink_ground == 0
   claim result.dishes.map(dish => dish.capacity) == brief.capacities
   claim result.strokes.map(stroke => stroke.shade) == brief.shades
+  claim every dish in result.dishes { dish.spoons == 0 }
   claim every stroke in result.strokes { not stroke.is_painted }
 
   nothing = Integer.from_int(0)
