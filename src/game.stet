@@ -72,6 +72,9 @@ pub fn Game.new(number: book.Number) -> Game {
 pub fn Game.respond(edit self, line: Str) -> Reply {
   claim @follows(old self, notation.parse_command(line))
 
+  // Nothing is saved, so no other line may end the sitting.
+  claim (result is :quit) == (notation.parse_command(line) is :quit)
+
   :show(match notation.parse_command(line) {
     :quit => return :quit
     :help => help
