@@ -56,12 +56,13 @@ For each line that you type, once it has been read as a command (src/game.stet):
   Otherwise nothing changes, as with a misspelled line, `look`, `help` or `recipe`.
 - The studio is always just what your moves so far would leave, from clean dishes. `undo` takes off
   the last move, `restart` takes off all of them, and `hint` takes off none.
-- `next` and `play` begin that number's commission afresh.
+- `next` and `play` begin that number's commission afresh, and only `quit` leaves the game.
 
 For advice and commissions (src/advice.stet, src/book.stet):
 - A dead-end warning is never false: no moves, however many, could finish that painting.
 - There's a warning to give whenever too little pigment is left, or the inkstick is gone and no dish
-  is dark enough for some shade. Its wording, and that it's shown, are only tested.
+  is dark enough for some shade. Other dead ends get no warning. Its wording, and that the screen
+  shows it just when there is one, are only tested.
 - Opening a commission always comes to an end.
 
 These proofs say nothing about a crash, such as running out of memory, and they rely on the claims
@@ -72,6 +73,7 @@ Each time that a commission is opened, its recipe is played through by the same 
 its ink is set against the pigment that its strokes take (src/commission.stet). It's proved that
 every commission in play has passed that check, and that passing it means this:
 - The recipe fits the dishes, paints all five strokes and leaves one spoonful of at most four.
+- The game would accept all of the recipe's moves from you, starting from clean dishes.
 - No moves could finish the painting with less ink than the recipe's.
 
 The inventor drops a draft that fails. If all of its 1,000 drafts did, a hand-picked commission
@@ -81,6 +83,7 @@ would stand in. A hand-picked one that failed would stop the program, and all si
 - That a number keeps its puzzle: 16 are written out in src/book.tests, and test/puzzles.py has
   digests of the first 4,000 and of 1,000 very large ones.
 - That the inventor doesn't crash or run out of drafts, for those numbers and some random ones.
+- That a commission's five shades are different grays, with the darkest first.
 - Reading commands and moves.
 - All that's printed. test/screens.py plays 150 commissions at random, and compares the dishes, the
   account, the warnings, the near misses and the final comparison with a plain model's.
