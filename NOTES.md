@@ -1,16 +1,8 @@
 # Notes
 
 ## Open questions about the spec
-- The spec doesn't say how ink is measured. Here one grind makes one spoonful of pure black, and
-  one stroke takes one spoonful, so ink is spent in whole spoonfuls.
-- It doesn't say whether the shades have an order. Here they may be painted in any order.
-- Should every number be a new puzzle? Of the first 1,000, 142 repeat an earlier one's dishes and
-  shades, beginning with 101, which repeats 21. Changing that would break rule 8.
-- Should every dead end get a warning? In commission 2, `g a, d a, g b, w b 3, d b 1, w b, g a`
-  can't be finished and gets none, since one black spoonful can't darken three shades enough.
-- Should the recipe take the fewest moves, as well as the least ink? Commissions 1 to 6 do, but 37
-  of the next 100 can be done in one to three fewer, and the game praises a player who does so.
-- Should leaving a half-done painting be asked about, or be undoable? Here it's neither.
+- Is `undo +2` a whole number of moves? Here it's refused, as `water A +2` is.
+- Does `restart` take effect when no move stands? Here it does, so it ends "already asked".
 
 ## Rules that must always hold
 1. All the pigment that I've ground is in the dishes, on the paper or in the waste jar.
@@ -24,18 +16,37 @@
 6. Every commission has a recipe that fits its dishes and its ink.
 7. I'm never told of a dead end while the painting can still be finished.
 8. A commission's number always gives the same puzzle, in later versions too.
+9. If I keep doing what `nudge` says, from any position, every move is accepted and I finish the
+   painting.
+10. Asking for a nudge never changes my dishes, ink, strokes or moves.
 
 ## Other rules
+- Ink is spent in whole spoonfuls, and the shades may be painted in any order.
 - The inkstick makes one spoonful more than the recipe needs, and never more than four.
 - A recipe uses the least ink that's possible, but an invented one may not use the fewest moves.
 - Water is free and never runs out.
 - If any move on a line is refused or misspelled, none of that line's moves is made. Undo takes
-  back one move, not one line, and gives back any ink that it ground.
+  back moves, not lines, and gives back any ink that they ground.
+- `undo N` does what N undos would, and lists the moves in the order that they were made. It changes
+  nothing if fewer than N stand, or if N isn't one whole number from 1 up.
 - A finished painting takes no more moves, though it can be undone or restarted.
 - `restart`, `next`, `play` and `quit` drop the painting without asking, and can't be undone.
 - The game warns of a dead end when too little pigment is left, or when the inkstick is gone and no
   dish is dark enough. It doesn't notice other dead ends, and play may go on after a warning.
 - Hints follow the recipe from clean dishes, not from the player's position. They cost nothing.
+  While a move stands and the painting is unfinished, a hint ends by pointing to `nudge`.
+- A nudge knows two kinds of way to finish: a short way, with at most three other moves before each
+  stroke, and the rest of the recipe, if the dishes, strokes and inkstick are as at some point in it.
+- The best way grinds the least ink. Ties go to the fewest moves, then the soonest first stroke, then
+  the moves that come first alphabetically. A discard that empties its dish has no number.
+- A nudge names the best way's first stroke and its length. Asked again, it adds a "Try" line with
+  the moves up to that stroke, until a move, undo, restart, next or play takes effect.
+- If there's no way, a nudge says how many moves to undo to be just after the latest stroke that has
+  one, or else at the start. If the best way takes more ink than the recipe, it does the same for a
+  way on the recipe's ink. Finding no way isn't a dead end, and brings no warning.
+- In ordinary play, a nudge answers within two seconds, with three dishes too.
+- After a "Try" line, beating the recipe's moves earns no praise, until `next` or `play` opens a
+  commission. Undo and restart don't bring the praise back.
 - Two numbers may have the same dishes and shades.
 - If 1,000 tries invent no puzzle for a number, it gets the hand-picked one with the same picture.
 - Nothing is saved between runs.
