@@ -27,7 +27,7 @@ Type `grind a, water a`, and you'll see:
 | `pour a b 2` | move spoonfuls from one dish to another |
 | `paint a` | paint the shade that the dish matches, with one spoonful |
 | `discard a 2` | tip spoonfuls into the waste jar |
-| `undo`, `restart` | take back the last move, or all of them |
+| `undo`, `undo 3`, `restart` | take back the last move, the last three, or all of them |
 | `hint`, `recipe` | see the recipe a little at a time, or all at once |
 | `next`, `play 7` | go to another commission |
 | `look`, `help`, `quit` | see the commission again, list the commands, or leave |

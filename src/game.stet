@@ -2,7 +2,7 @@
 import ./advice
 import ./book
 import ./commission { Commission, replay }
-import ./notation { Command }
+import ./notation { Command, MoveCount }
 import ./studio { Move, Studio, moves_join, refusal_is_final }
 import ./view
 
@@ -42,7 +42,7 @@ const help: List<Text> = [
   "With no number, a move takes 1 spoonful, but discard takes them all. You can",
   "shorten moves to g, w, p (pour) and d, and chain them: g a, w a, paint a",
   "",
-  "  undo         take back the last move",
+  "  undo 2       take back the last 2 moves, or with no number the last one",
   "  restart      begin this commission again",
   "  hint         show the recipe's order, and then one more shade's moves each time",
   "  recipe       show the whole recipe",
@@ -79,7 +79,7 @@ pub fn Game.respond(edit self, line: Str) -> Reply {
     :quit => return :quit
     :help => help
     :look => @look()
-    :undo => @undo()
+    :undo(count) => @undo(count)
     :restart => @restart()
     :hint => @hint()
     :recipe => advice.outline(@commission, @studio.strokes.size)
@@ -123,10 +123,13 @@ fn Game.open(edit self, wanted: Int?) -> List<Text> {
   @look()
 }
 
-fn Game.undo(edit self) -> List<Text> {
-  move = @moves.pop() else return ["There's no move to take back."]
+fn Game.undo(edit self, count: MoveCount) -> List<Text> {
+  if @moves.is_empty() { return ["There's no move to take back."] }
+  if count > @moves.size { return ["You haven't made that many moves."] }
+
+  taken_back = @moves.split_off(@moves.size - count)
   @studio = replay(@commission.brief, @moves) catch _ { panic("these moves were allowed before") }
-  ["You take back: {notation.write_move(move)}", ""] + @status()
+  ["You take back: {notation.write_moves(taken_back)}", ""] + @status()
 }
 
 fn Game.restart(edit self) -> List<Text> {
@@ -187,7 +190,8 @@ fn refusal_of(moves: [Move], at: Size, reason: Str) -> RefusedLine {
 spec fn Game.follows(self, before: Game, command: Command) -> Bool {
   match command {
     :moves(moves) if before.accepts(moves) => @has_moves(before, before.moves + moves)
-    :undo if before.moves.size > 0 => @has_moves(before, before.moves[..before.moves.size - 1])
+    :undo(count) if count <= before.moves.size =>
+      @has_moves(before, before.moves[..before.moves.size - count])
     :restart => @has_moves(before, [])
     :hint => @number == before.number and @moves == before.moves and @studio == before.studio
     :next if before.number < Int.max_value() => @is_fresh(before.number + 1)

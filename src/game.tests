@@ -92,6 +92,39 @@ test "undo steps back through every move, from the last stroke to the first grin
   expect game.say("undo") == "There's no move to take back."
 }
 
+test "undo with a number does what that many undos would" {
+  var game = Game(6)
+  _ = game.say(notation.write_moves(game.commission.recipe))
+  count = each(1..=19)
+
+  var stepwise = copy game
+  for _ in 0..count { _ = stepwise.say("undo") }
+  taken_back = notation.write_moves(game.moves.last_items(count))
+  expect game.say("undo {count}") == "You take back: {taken_back}\n\n{stepwise.status().join("\n")}"
+  expect game == stepwise
+}
+
+test "undo refuses too many moves, or anything but a count, and changes nothing" {
+  var game = Game(1)
+  expect game.say("undo 3") == "There's no move to take back."
+  expect game.say("undo 0") == "Say how many moves to take back, as in: undo 2"
+
+  _ = game.say("g a, w a, paint a")
+  before = copy game
+  for count in ["4", "99999999999999999999999"] {
+    expect game.say("undo {count}") == "You haven't made that many moves."
+  }
+
+  for count in ["0", "two", "1 2", "-1", "+2", "1.5", "2, g a", "99999999999999999999999x"] {
+    expect game.say("undo {count}") == "Say how many moves to take back, as in: undo 2"
+  }
+
+  expect game == before
+  expect game.say("undo 1").starts_with("You take back: paint A\n")
+  expect game.say("U 2").starts_with("You take back: grind A, water A\n")
+  expect game.say("undo") == "There's no move to take back."
+}
+
 test "restart gives back the ink and clean dishes" {
   var game = Game(2)
   _ = game.say("g a, w a, paint a, d a")
@@ -210,6 +243,7 @@ const typed_lines: List<Str> = [
   "w a, paint a",
   "w b, p b a, paint a",
   "undo",
+  "undo 3",
   "look",
   "hint",
   "",

@@ -11,13 +11,16 @@ pub table Misspelling | advice: Str {
   bad_pour            | "Name two dishes, and perhaps how many spoonfuls, as in: pour A B 2"
   bad_paint           | "Name just the dish to paint from, as in: paint A"
   bad_discard         | "Name a dish, and perhaps how many spoonfuls, as in: discard A 1"
+  bad_undo            | "Say how many moves to take back, as in: undo 2"
 }
+
+pub type MoveCount = Int where it >= 1
 
 pub type Command =
   | quit
   | help
   | look
-  | undo
+  | undo(MoveCount)
   | restart
   | hint
   | recipe
@@ -32,7 +35,9 @@ pub fn parse_command(line: Str) -> Command {
     ["quit" | "q" | "exit"] => :quit
     ["help" | "?"] => :help
     [] | ["look" | "l"] => :look
-    ["undo" | "u"] => :undo
+    ["undo" | "u"] => :undo(1)
+    ["undo" | "u", word] if parse_count(word) is some(count) => :undo(count)
+    ["undo" | "u", ..] => :misspelled(:bad_undo)
     ["restart"] => :restart
     ["hint"] => :hint
     ["recipe"] => :recipe
@@ -42,6 +47,9 @@ pub fn parse_command(line: Str) -> Command {
     else => :moves(parse_moves(line) catch misspelling { return :misspelled(misspelling) })
   }
 }
+
+// A number that's too large to hold is still a count, and more moves than any game has.
+fn parse_count(word: Str) -> MoveCount? { MoveCount.of(try word.parse_size_clamped()) }
 
 pub fn parse_moves(line: Str) -> List<Move> {
   line.lower_ascii().split(',').map(part => parse_move(part.words().list()))

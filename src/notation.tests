@@ -15,7 +15,8 @@ test "each command, in each of its spellings" {
   expect parse_command(each("quit", "q", "exit", " QUIT ")) == :quit
   expect parse_command(each("help", "?")) == :help
   expect parse_command(each("look", "L", "", " \t")) == :look
-  expect parse_command(each("Undo", "u")) == :undo
+  expect parse_command(each("Undo", "u", "undo 1")) == :undo(1)
+  expect parse_command(each("undo 12", "U  012")) == :undo(12)
   expect parse_command("restart") == :restart
   expect parse_command("hint") == :hint
   expect parse_command("recipe") == :recipe
