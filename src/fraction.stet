@@ -2,7 +2,7 @@
 import big { Integer }
 
 // A fraction is always in its lowest terms, so `==` compares values.
-pub type Fraction { numerator: Integer, denominator: Integer }
+pub type Fraction { pub readonly numerator: Integer, pub readonly denominator: Integer }
   claim @denominator.value() > 0
   claim are_lowest_terms(@numerator.value(), @denominator.value())
 

@@ -1,0 +1,83 @@
+// Numbers the strengths that a search meets, so that it can copy and compare them cheaply. Two
+// tones are equal only if their strengths are exactly equal, and each blend is worked out once.
+import big { Integer }
+import ./fraction { Fraction }
+
+pub type Tone = u32
+
+pub const water: Tone = 0
+pub const black: Tone = 1
+
+// Black's darkness. Water's is 0.
+pub const full_darkness = 1 << 40
+
+data Blend { first: Tone, first_spoons: u8, second: Tone, second_spoons: u8 }
+
+// As in the studio, pigment is counted in grains. These are so fine that they never need splitting.
+pub type Palette {
+  grains: Set<Integer>,  // in one spoonful of each tone
+  darknesses: List<Int>,
+  blends: Map<Blend, Tone>,
+}
+
+// Makes a palette for these strengths, and for whatever `depth` blends in a row can make of them in
+// dishes of at most this capacity.
+pub fn Palette.new(strengths: [Fraction], capacity: Int, depth: Size) -> Palette {
+  var grains_in_black = Integer.from_int(1)
+  for strength in strengths {
+    missing_factor = Fraction(grains_in_black, strength.denominator).denominator
+    grains_in_black = grains_in_black.mul(missing_factor)
+  }
+
+  for spoons in 2..=capacity {
+    grains_in_black = grains_in_black.mul(Integer.from_int(spoons).pow(depth))
+  }
+
+  Palette {
+    grains: Set.of([Integer.from_int(0), grains_in_black]),
+    darknesses: [0, full_darkness],
+    blends: Map(),
+  }
+}
+
+pub fn Palette.tone_of(edit self, strength: Fraction) -> Tone {
+  @tone_with(divide_exactly(@grains.key_at(black).mul(strength.numerator), strength.denominator))
+}
+
+pub fn Palette.blend(
+  edit self,
+  first: Tone,
+  first_spoons: u8,
+  second: Tone,
+  second_spoons: u8,
+) -> Tone {
+  if first_spoons == 0 or first == second { return second }
+
+  blend = Blend { first, first_spoons, second, second_spoons }
+  if @blends.get(blend) is some(known) { return known }
+
+  from_first = @grains.key_at(first).mul_int(first_spoons)
+  total = from_first.add(@grains.key_at(second).mul_int(second_spoons))
+  tone = @tone_with(divide_exactly(total, Integer.from_int(first_spoons + second_spoons)))
+  @blends[blend] = tone
+  tone
+}
+
+// A tone's strength as a share of `full_darkness`, rounded down. It's for bounds, and never decides
+// whether two tones match.
+pub fn Palette.darkness(self, tone: Tone) -> Int { @darknesses[tone] }
+
+fn Palette.tone_with(edit self, take grains: Integer) -> Tone {
+  if @grains.position(grains) is some(known) { return Tone(known) }
+
+  share = grains.mul_int(full_darkness).div_rem_floor(@grains.key_at(black))
+  @darknesses.push(share?.quotient.to_int() else panic("a strength is from 0 to 1"))
+  @grains.put(grains)
+  Tone(@grains.size - 1)
+}
+
+fn divide_exactly(grains: Integer, divisor: Integer) -> Integer {
+  division = grains.div_rem_floor(divisor) else panic("a blend has a spoonful in it")
+  if not division.remainder.is_zero() { panic("the palette wasn't made for this strength") }
+  division.quotient
+}
