@@ -1,0 +1,258 @@
+// Finds the best short way to finish a painting, by an A* search.
+import ./fraction { Fraction }
+import ./notation
+import ./palette { Palette, Tone, full_darkness }
+import ./studio { Move, Studio }
+
+// A short way has at most this many other moves before each stroke.
+const max_other_moves = 3
+
+// No commission has more.
+const max_dishes = 3
+const max_strokes = 5
+
+// An empty dish has the tone of water.
+data Dish { spoons: u8, tone: Tone }
+
+// All of a studio that matters to the rest of the game. It's far cheaper to copy and compare.
+data Position { dishes: [Dish; max_dishes], is_painted: [Bool; max_strokes], ink_left: u8 }
+
+// Some moves from the start. `opening` has a digit for each of them up to the first stroke, so the
+// lower of two openings is the shorter, or else the earlier in the alphabet.
+data Path {
+  position: Position,
+  length: u8 = 0,
+  opening: u32 = 0,
+  since_stroke: u8 = 0,
+  last: (u32, u8)? = none,  // the path that it adds to, and the choice that it adds
+}
+
+// No way that begins with this path can do better on ink, then length, and then opening.
+data Lead { ink: u8, length: u8, opening: u32, path: u32 }
+
+// Among equals, the newest lead is likely to be nearest to the end.
+fn Lead.is_before(self, other: Lead) -> Bool {
+  (@ink, @length, @opening, other.path) < (other.ink, other.length, other.opening, @path)
+}
+
+type Search {
+  start: Position,
+  capacities: List<Int>,
+  shades: List<Tone>,
+  choices: List<Move>,
+  palette: Palette,
+  paths: List<Path> = [],
+  leads: Heap<Lead> = Heap(),
+  // The best length and opening that reach a position with at most 0, 1, 2 or 3 moves since a
+  // stroke.
+  records: Map<Position, [(u8, u32); max_other_moves + 1]> = Map(),
+}
+
+// Returns the best short way that grinds no more than `ink`, or none if there isn't one. The best
+// has the least ink, then the fewest moves, then the soonest first stroke, and then the moves up to
+// that stroke that come first in the alphabet.
+pub fn best_short_way(studio: Studio, ink: Int) -> List<Move>? {
+  require 0 <= ink <= studio.ink_left()
+  require studio.dishes.size <= max_dishes and studio.strokes.size == max_strokes
+
+  var search = Search(studio, ink)
+  search.consider(Path { position: search.start })
+  while search.leads.pop((a, b) => a.is_before(b)) is some(lead) {
+    path = search.paths[lead.path]
+    if path.position.is_painted.all(is_painted => is_painted) { return search.moves_of(path) }
+    search.extend(lead.path)
+  }
+
+  none
+}
+
+fn Search.new(studio: Studio, ink: Int) -> Search {
+  capacities: List<Int> = studio.dishes.map(dish => dish.capacity)
+  strengths = studio.dishes.map(dish => studio.strength(dish) else Fraction.of(0))
+  wanted = studio.strokes.map(stroke => stroke.shade.strength())
+  largest = capacities.max() else panic("there's always a dish")
+  var tones = Palette(strengths + wanted, largest, max_other_moves * max_strokes)
+
+  var start = Position {
+    dishes: [Dish { spoons: 0, tone: palette.water }; max_dishes],
+    is_painted: [false; max_strokes],
+    ink_left: u8(ink),
+  }
+
+  for at, dish in studio.dishes {
+    start.dishes[at] = Dish { spoons: u8(dish.spoons), tone: tones.tone_of(strengths[at]) }
+  }
+
+  for at, stroke in studio.strokes { start.is_painted[at] = stroke.is_painted }
+
+  shades = wanted.map(strength => tones.tone_of(strength))
+  Search { start, capacities, shades, choices: every_move(capacities), palette: tones }
+}
+
+// Lists each move that these dishes could ever allow, in alphabetical order.
+fn every_move(capacities: [Int]) -> List<Move> {
+  var moves = List<Move>()
+  for dish, capacity in capacities {
+    moves.extend([:paint(dish), :discard(dish, none)])
+    for spoons in 1..=capacity {
+      moves.extend([:grind(dish, spoons), :water(dish, spoons)])
+      if spoons < capacity { moves.push(:discard(dish, spoons)) }
+      for to, room in capacities {
+        if to != dish and spoons <= room { moves.push(:pour(dish, to, spoons)) }
+      }
+    }
+  }
+
+  moves.sorted_by(move => notation.write_move(move))
+}
+
+// Considers each move that a short way could make after this path.
+fn Search.extend(edit self, at: u32) {
+  path = @paths[at]
+  is_opening = path.length == path.since_stroke
+  for choice in 0..@choices.size {
+    move = @choices[choice]
+    if path.since_stroke == max_other_moves and move is not :paint(_) { continue }
+
+    position = @after(path.position, move) else continue
+    @consider(Path {
+      position,
+      length: path.length + 1,
+      opening: if is_opening {
+        u32(path.opening * @choices.size + choice + 1)
+      } else {
+        path.opening
+      },
+      since_stroke: if move is :paint(_) { 0 } else { path.since_stroke + 1 },
+      last: (at, u8(choice)),
+    })
+  }
+}
+
+// Keeps a path as a lead, unless it can't be finished or another gets there at least as well.
+fn Search.consider(edit self, path: Path) {
+  position = path.position
+  if path.since_stroke == max_other_moves and not @can_paint(position) { return }
+  ink_needed = @least_ink(position) else return
+
+  score = (path.length, path.opening)
+  edit records = @records.get_or_insert(position, [(u8.max_value(), 0); max_other_moves + 1])
+  if records[path.since_stroke] <= score { return }
+  for since_stroke in path.since_stroke..=max_other_moves {
+    if score < records[since_stroke] { records[since_stroke] = score }
+  }
+
+  lead = Lead {
+    ink: @start.ink_left - position.ink_left + ink_needed,
+    length: path.length + @least_moves(position),
+    opening: path.opening,
+    path: u32(@paths.size),
+  }
+
+  @paths.push(path)
+  @leads.push(lead, (a, b) => a.is_before(b))
+}
+
+fn Search.moves_of(self, take path: Path) -> List<Move> {
+  var moves = List<Move>()
+  while path.last is some((earlier, choice)) {
+    moves.push(@choices[choice])
+    path = @paths[earlier]
+  }
+
+  moves.reversed()
+}
+
+// These are the studio's rules again, for a Position. Returns none if the move would be refused.
+fn Search.after(edit self, take position: Position, move: Move) -> Position? {
+  match move {
+    :grind(dish, spoons) => {
+      if spoons > position.ink_left or spoons > @room(position, dish) { return none }
+      position.ink_left -= u8(spoons)
+      position.dishes[dish].fill(u8(spoons), palette.black, edit @palette)
+    }
+    :water(dish, spoons) => {
+      if spoons > @room(position, dish) { return none }
+      position.dishes[dish].fill(u8(spoons), palette.water, edit @palette)
+    }
+    :pour(from, to, spoons) => {
+      if spoons > position.dishes[from].spoons or spoons > @room(position, to) { return none }
+      position.dishes[to].fill(u8(spoons), position.dishes[from].tone, edit @palette)
+      position.dishes[from].draw(u8(spoons))
+    }
+    :paint(dish) => {
+      position.is_painted[try @stroke_for(position, dish)] = true
+      position.dishes[dish].draw(1)
+    }
+    :discard(dish, amount) => {
+      held = position.dishes[dish].spoons
+      if (amount else 1) > held { return none }
+      position.dishes[dish].draw(u8(amount else held))
+    }
+  }
+
+  position
+}
+
+fn Search.room(self, position: Position, dish: Size) -> Int {
+  @capacities[dish] - position.dishes[dish].spoons
+}
+
+fn Dish.fill(edit self, spoons: u8, tone: Tone, edit tones: Palette) {
+  @tone = tones.blend(@tone, @spoons, tone, spoons)
+  @spoons += spoons
+}
+
+fn Dish.draw(edit self, spoons: u8) {
+  @spoons -= spoons
+  if @spoons == 0 { @tone = palette.water }
+}
+
+fn Search.stroke_for(self, position: Position, dish: Size) -> Size? {
+  for stroke, shade in @shades {
+    if shade == position.dishes[dish].tone and not position.is_painted[stroke] { return stroke }
+  }
+
+  none
+}
+
+fn Search.can_paint(self, position: Position) -> Bool {
+  for dish in 0..max_dishes {
+    if @stroke_for(position, dish) is not none { return true }
+  }
+
+  false
+}
+
+fn Position.holds(self, tone: Tone) -> Bool { @dishes.any(dish => dish.tone == tone) }
+
+// The rest of this file estimates what finishing takes. An estimate that's too low only costs time,
+// but one that's too high can lose the best way.
+
+// Each stroke takes a move, and one more if its shade has yet to be mixed.
+fn Search.least_moves(self, position: Position) -> u8 {
+  var moves: u8 = 0
+  for stroke, shade in @shades {
+    if not position.is_painted[stroke] {
+      moves += if position.holds(shade) { 1 } else { 2 }
+    }
+  }
+
+  moves
+}
+
+// Returns none if even all the ink that's left is too little.
+fn Search.least_ink(self, position: Position) -> u8? {
+  var shortfall = 0
+  for stroke, shade in @shades {
+    if not position.is_painted[stroke] { shortfall += @palette.darkness(shade) }
+  }
+
+  // A dish's darkness is rounded up, so that rounding never rules out a way.
+  for dish in position.dishes {
+    shortfall -= (@palette.darkness(dish.tone) + 1) * dish.spoons
+  }
+
+  ink = max(shortfall, 0).ceil_div(full_darkness)
+  if ink <= position.ink_left { u8(ink) } else { none }
+}

@@ -1,0 +1,62 @@
+import ./book
+import ./commission { replay }
+
+fn studio_after(number: book.Number, made: Str) -> Studio {
+  moves = if made.is_empty() { List<Move>() } else { notation.parse_moves(made) }
+  replay(book.commission(number).brief, moves)
+}
+
+// Gives the length of the best short way and its moves up to the first stroke, once the studio's
+// own rules have confirmed that it finishes the painting.
+fn found(number: book.Number, made: Str, ink: Int) -> Text {
+  var studio = studio_after(number, made)
+  way = best_short_way(studio, ink) else return "none"
+  for move in way { studio.apply(move) }
+  expect studio.is_finished()
+
+  stroke = way.find_where(move => move is :paint(_)) else panic("a way ends with a stroke")
+  "{way.size}: {notation.write_moves(way[..stroke + 1])}"
+}
+
+test "the best way has the fewest moves, and ties go by the soonest stroke and the alphabet" {
+  expect found(1, "", 2) == "11: grind A, water A, paint A"
+  expect found(2, "", 3) == "11: grind B, water B, paint B"
+  expect found(12, "", 4) == "12: grind B, water B 2, paint B"
+  expect found(5, "g c, w c 4, paint c, g b", 1) == "8: pour C B, paint B"
+}
+
+test "saving ink comes before saving moves" {
+  // The spare spoonful would finish this one in 12.
+  expect found(4, "", 3).starts_with("14: ")
+}
+
+test "a way may need all three moves before a stroke, and all the ink" {
+  made = "g b, w b 2, paint b, w b 2, paint b, w a, p b a, paint a"
+  expect found(3, made, 1) == "6: grind B, discard B 2, water B, paint B"
+  expect found(3, made, 0) == "none"
+}
+
+test "there may be no short way, with pigment enough and ink to grind" {
+  expect found(2, "g b, w b, paint b, w b 2, paint b, w b 2, paint b", 2) == "none"
+}
+
+test "a search's moves do just what the studio's do" (picks: List<u8>) {
+  var studio = studio_after(5, ""), search = Search(studio, studio.ink_left())
+  var position = search.start
+  for pick in picks.first_items(max_other_moves * max_strokes) {
+    var allowed = List<(Studio, Position)>()
+    for move in copy search.choices {
+      (next_studio, next) = (studio.after(move), search.after(position, move))
+      expect (next_studio is none) == (next is none)
+      if (next_studio, next) is (some(real), some(cheap)) { allowed.push((real, cheap)) }
+    }
+
+    (studio, position) = allowed[pick % allowed.size]
+    expect position.ink_left == studio.ink_left()
+    for at, stroke in studio.strokes { expect position.is_painted[at] == stroke.is_painted }
+    for at, dish in studio.dishes {
+      tone = search.palette.tone_of(studio.strength(dish) else Fraction.of(0))
+      expect position.dishes[at] == Dish { spoons: u8(dish.spoons), tone }
+    }
+  }
+}
