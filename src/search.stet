@@ -54,6 +54,7 @@ type Search {
 pub fn best_short_way(studio: Studio, ink: Int) -> List<Move>? {
   require 0 <= ink <= studio.ink_left()
   require studio.dishes.size <= max_dishes and studio.strokes.size == max_strokes
+  require has_darkest_first(studio)
 
   var search = Search(studio, ink)
   search.consider(Path { position: search.start })
@@ -64,6 +65,16 @@ pub fn best_short_way(studio: Studio, ink: Int) -> List<Move>? {
   }
 
   none
+}
+
+// The estimates count on shades that are all different, paler than black and in this order.
+fn has_darkest_first(studio: Studio) -> Bool {
+  strengths = [Fraction.of(1)] + studio.strokes.map(stroke => stroke.shade.strength())
+  for at in 1..strengths.size {
+    if not strengths[at].is_below(strengths[at - 1]) { return false }
+  }
+
+  true
 }
 
 fn Search.new(studio: Studio, ink: Int) -> Search {
@@ -243,16 +254,41 @@ fn Search.least_moves(self, position: Position) -> u8 {
 
 // Returns none if even all the ink that's left is too little.
 fn Search.least_ink(self, position: Position) -> u8? {
-  var shortfall = 0
+  var dishes = position.dishes
+  dishes.sort_by(dish => -@palette.darkness(dish.tone))
+
+  // The darkest spoonfuls in the dishes, rounded up so that rounding never rules out a way.
+  var spoonfuls = [0; max_strokes + 1], count = 0
+  for dish in dishes {
+    for _ in 0..min(dish.spoons, spoonfuls.size - count) {
+      spoonfuls[count] = @palette.darkness(dish.tone) + 1
+      count += 1
+    }
+  }
+
+  for ink in 0..=position.ink_left {
+    if @are_dark_enough(position, spoonfuls) { return ink }
+    for at in reverse 1..spoonfuls.size { spoonfuls[at] = spoonfuls[at - 1] }
+    spoonfuls[0] = full_darkness
+  }
+
+  none
+}
+
+// Blending never adds to the pigment in the darkest n spoonfuls, so those have to cover the darkest
+// n unpainted shades. And a blend makes at least two spoonfuls, so if one of those shades has yet
+// to be mixed, the last to be mixed leaves one over, which is no paler than the nth.
+fn Search.are_dark_enough(self, position: Position, spoonfuls: [Int; max_strokes + 1]) -> Bool {
+  var surplus = 0, count = 0, must_mix = false
   for stroke, shade in @shades {
-    if not position.is_painted[stroke] { shortfall += @palette.darkness(shade) }
+    if position.is_painted[stroke] { continue }
+
+    darkness = @palette.darkness(shade)
+    surplus += spoonfuls[count] - darkness
+    count += 1
+    if not position.holds(shade) { must_mix = true }
+    if surplus < 0 or (must_mix and surplus + spoonfuls[count] < darkness) { return false }
   }
 
-  // A dish's darkness is rounded up, so that rounding never rules out a way.
-  for dish in position.dishes {
-    shortfall -= (@palette.darkness(dish.tone) + 1) * dish.spoons
-  }
-
-  ink = max(shortfall, 0).ceil_div(full_darkness)
-  if ink <= position.ink_left { u8(ink) } else { none }
+  true
 }

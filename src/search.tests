@@ -60,3 +60,28 @@ test "a search's moves do just what the studio's do" (picks: List<u8>) {
     }
   }
 }
+
+fn least_ink_after(number: book.Number, made: Str) -> u8? {
+  studio = studio_after(number, made)
+  search = Search(studio, studio.ink_left())
+  search.least_ink(search.start)
+}
+
+test "the estimate of ink sees more than the total pigment" {
+  // There's pigment enough for the rest, but nothing dark enough for the pine 1/2.
+  expect least_ink_after(1, "g b, w b 2") == 1
+
+  // A black spoonful and a 1/4 make only 5/8, so the boat 3/4 takes a second one.
+  expect least_ink_after(2, "g b, w b 3") == 2
+  expect least_ink_after(2, "g a, d a, g b, w b 3, d b 1, w b, g a") is none
+}
+
+test "no estimate is above what the rest of a recipe takes" {
+  commission = book.commission(each(1..=60))
+  for made in 0..=commission.recipe.size {
+    studio = replay(commission.brief, commission.recipe[..made])
+    search = Search(studio, studio.ink_left())
+    expect search.least_ink(search.start) == u8(studio.ink_left() - 1)
+    expect search.least_moves(search.start) <= commission.recipe.size - made
+  }
+}
