@@ -1,0 +1,85 @@
+// Decides what to advise from the player's own position.
+import ./commission { Commission, ink_spent, replay }
+import ./notation { MoveCount }
+import ./search
+import ./studio { Move, Studio }
+
+pub type Nudge =
+  | finished
+  | on_course(List<Move>)            // the best way
+  | wasteful(List<Move>, MoveCount)  // the best way, and what to undo to match the recipe's ink
+  | lost(MoveCount)                  // what to undo to have a way
+
+// `studio` is what the moves that were made have left.
+pub fn advise(commission: Commission, made: [Move], studio: Studio) -> Nudge {
+  if studio.is_finished() { return :finished }
+
+  way = best_way(commission, studio, commission.brief.ink)
+    else return :lost(moves_to_undo(commission, made, commission.brief.ink))
+
+  recipe_ink = ink_spent(commission.recipe)
+  if studio.ink_ground + ink_spent(way) <= recipe_ink { return :on_course(way) }
+  :wasteful(way, moves_to_undo(commission, made, recipe_ink))
+}
+
+// Goes back to just after the latest earlier stroke that has a way within this ink, or else to the
+// start, where the recipe is one.
+fn moves_to_undo(commission: Commission, made: [Move], ink_in_all: Int) -> MoveCount {
+  for kept in reverse 1..made.size {
+    if made[kept - 1] is not :paint(_) { continue }
+
+    studio = replay(commission.brief, made[..kept]) catch _ { panic("these moves were allowed") }
+    if best_way(commission, studio, ink_in_all) is not none { return made.size - kept }
+  }
+
+  made.size
+}
+
+// Returns the best way after which no more than `ink_in_all` has been ground.
+fn best_way(commission: Commission, studio: Studio, ink_in_all: Int) -> List<Move>? {
+  if studio.ink_ground > ink_in_all { return none }
+
+  // If the rest of the recipe is a way, there's no use in searching with more ink than it takes.
+  var ways = rests_of_recipe(commission, studio)
+  ink = if ways.first() is some(rest) { ink_spent(rest) } else { ink_in_all - studio.ink_ground }
+  if search.best_short_way(studio, ink) is some(short) { ways.push(short) }
+
+  best = try ways.min_by(way => rank(way))
+  if not is_way(studio, best, ink_in_all) { panic("the best way doesn't work") }
+  best
+}
+
+fn rank(way: [Move]) -> (Int, Int, Int, List<Text>) {
+  first_stroke = way.find_where(move => move is :paint(_)) else panic("a way has a stroke")
+  (ink_spent(way), way.size, first_stroke, way.map(move => notation.write_move(move)))
+}
+
+// Lists what's left of the recipe at each point where its table is just like this one.
+fn rests_of_recipe(commission: Commission, studio: Studio) -> List<List<Move>> {
+  var point = Studio(commission.brief), rests = List<List<Move>>()
+  for at, move in commission.recipe {
+    if are_alike(point, studio) { rests.push(commission.recipe[at..]) }
+    point.apply(move) catch _ { panic("every recipe was checked") }
+  }
+
+  rests
+}
+
+// `==` would also compare the size of a grain, which depends on how each was reached.
+fn are_alike(a: Studio, b: Studio) -> Bool {
+  a.ink_ground == b.ink_ground
+    and a.strokes.map(stroke => stroke.is_painted) == b.strokes.map(stroke => stroke.is_painted)
+    and a.dishes.map(dish => dish.spoons) == b.dishes.map(dish => dish.spoons)
+    and a.dishes.map(dish => a.strength(dish)) == b.dishes.map(dish => b.strength(dish))
+}
+
+// The search has its own copy of the rules, so the studio's have the last word.
+fn is_way(start: Studio, moves: [Move], ink_in_all: Int) -> Bool {
+  var studio = copy start
+  for move in moves {
+    if studio.is_finished() { return false }
+    studio.apply(move) catch _ { return false }
+  }
+
+  studio.is_finished() and studio.ink_ground <= ink_in_all
+}
