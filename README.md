@@ -28,11 +28,16 @@ Type `grind a, water a`, and you'll see:
 | `paint a` | paint the shade that the dish matches, with one spoonful |
 | `discard a 2` | tip spoonfuls into the waste jar |
 | `undo`, `undo 3`, `restart` | take back the last move, the last three, or all of them |
+| `nudge` | hear what to aim for from where you are, and on asking again, the moves |
 | `hint`, `recipe` | see the recipe a little at a time, or all at once |
 | `next`, `play 7` | go to another commission |
 | `look`, `help`, `quit` | see the commission again, list the commands, or leave |
 
 With no number, a move takes one spoonful, but `discard` takes them all. Commas join moves.
+
+A nudge looks at every way to finish that has at most three other moves before each stroke, and at
+the rest of the recipe if your table matches some point in it. It chooses the least ink, and then
+the fewest moves. If it finds no way, or none on the recipe's ink, it says how many moves to undo.
 
 ## What's proved
 For any dishes, shades and moves (src/studio.stet):

@@ -2,22 +2,23 @@
 import ./commission { Commission }
 import ./fraction { cross_products_agree }
 import ./notation
+import ./nudge { Nudge }
 import ./studio { Dish, Move, Shade, Studio, too_little_is_a_dead_end, too_pale_is_a_dead_end }
 import ./view
 
-// The part of a recipe that ends by painting one stroke.
+// The part of a recipe or a way that ends by painting one stroke.
 data Stage { stroke: Size, moves: List<Move> }
 
-fn stages(commission: Commission) -> List<Stage> {
-  var studio = Studio(commission.brief), found = List<Stage>(), moves = List<Move>()
-  for move in commission.recipe {
+fn stages(take studio: Studio, way: [Move]) -> List<Stage> {
+  var found = List<Stage>(), moves = List<Move>()
+  for move in way {
     moves.push(move)
     if move is :paint(dish) {
-      stroke = studio.stroke_for(dish) else panic("every recipe was checked")
+      stroke = studio.stroke_for(dish) else panic("every recipe and way was checked")
       found.push(Stage { stroke, moves: replace(edit moves, []) })
     }
 
-    studio.apply(move) catch _ { panic("every recipe was checked") }
+    studio.apply(move) catch _ { panic("every recipe and way was checked") }
   }
 
   found
@@ -26,7 +27,7 @@ fn stages(commission: Commission) -> List<Stage> {
 // Gives the recipe's order, and its moves for the first `stages_shown` strokes.
 pub fn outline(commission: Commission, stages_shown: Int) -> List<Text> {
   var rows = List<(Text, Text)>()
-  for at, stage in stages(commission) {
+  for at, stage in stages(Studio(commission.brief), commission.recipe) {
     moves = if at < stages_shown { notation.write_moves(stage.moves) } else { "..." }
     rows.push((view.stroke_name(commission, stage.stroke), moves))
   }
@@ -34,6 +35,28 @@ pub fn outline(commission: Commission, stages_shown: Int) -> List<Text> {
   width = rows.map(((name, _)) => name.size).max() else panic("there's always a stroke")
   ["From clean dishes, the recipe goes like this:", ""]
     + rows.map(((name, moves)) => "  {name.pad_end(width)}  {moves}")
+}
+
+pub fn word_nudge(
+  commission: Commission,
+  studio: Studio,
+  advised: Nudge,
+  with_moves: Bool,
+) -> List<Text> {
+  match advised {
+    :finished => ["The painting is finished."]
+    :on_course(way) => aim(commission, studio, way, with_moves)
+    :wasteful(way, count) => aim(commission, studio, way, with_moves)
+      + ["That spends more ink than the recipe. To match it, type undo {count}."]
+    :lost(count) => ["I see no short way from here. Type undo {count}, and ask again."]
+  }
+}
+
+fn aim(commission: Commission, studio: Studio, way: [Move], with_moves: Bool) -> List<Text> {
+  first = stages(studio, way)[0]
+  name = view.stroke_name(commission, first.stroke)
+  goal = "Aim for the {name}. You can finish in {way.size.with_noun("move")}."
+  if with_moves { [goal, "Try: {notation.write_moves(first.moves)}"] } else { [goal] }
 }
 
 // Says why the painting can't be finished any more, if there's a plain reason. Some dead ends have

@@ -3,6 +3,7 @@ import ./advice
 import ./book
 import ./commission { Commission, replay }
 import ./notation { Command, MoveCount }
+import ./nudge
 import ./studio { Move, Studio, moves_join, refusal_is_final }
 import ./view
 
@@ -12,6 +13,7 @@ pub type Game {
   studio: Studio,
   moves: List<Move> = [],
   hints_given: Int = 0,
+  has_asked_here: Bool = false,  // for a nudge
 }
   claim @commission == book.commission(@number)
 
@@ -44,6 +46,7 @@ const help: List<Text> = [
   "",
   "  undo 2       take back the last 2 moves, or with no number the last one",
   "  restart      begin this commission again",
+  "  nudge        say what to aim for from where you are, and if asked again, how",
   "  hint         show the recipe's order, and then one more shade's moves each time",
   "  recipe       show the whole recipe",
   "  look         show the commission again",
@@ -81,6 +84,7 @@ pub fn Game.respond(edit self, line: Str) -> Reply {
     :look => @look()
     :undo(count) => @undo(count)
     :restart => @restart()
+    :nudge => @nudge()
     :hint => @hint()
     :recipe => advice.outline(@commission, @studio.strokes.size)
     :next => @open(@number.checked_add(1))
@@ -129,13 +133,21 @@ fn Game.undo(edit self, count: MoveCount) -> List<Text> {
 
   taken_back = @moves.split_off(@moves.size - count)
   @studio = replay(@commission.brief, @moves) catch _ { panic("these moves were allowed before") }
+  @has_asked_here = false
   ["You take back: {notation.write_moves(taken_back)}", ""] + @status()
 }
 
 fn Game.restart(edit self) -> List<Text> {
   @moves.clear()
   @studio = Studio(@commission.brief)
+  @has_asked_here = false
   @look()
+}
+
+fn Game.nudge(edit self) -> List<Text> {
+  advised = nudge.advise(@commission, @moves, @studio)
+  with_moves = replace(edit @has_asked_here, true)
+  advice.word_nudge(@commission, @studio, advised, with_moves)
 }
 
 fn Game.hint(edit self) -> List<Text> {
@@ -170,6 +182,7 @@ fn Game.make_moves(edit self, moves: [Move]) -> List<Text> {
   proof moves_join(Studio(@commission.brief), @moves, @studio, moves)
   @studio = studio
   @moves.extend(moves)
+  @has_asked_here = false
   if report.is_empty() { @status() } else { report + [""] + @painting_and_status() }
 }
 
@@ -193,7 +206,8 @@ spec fn Game.follows(self, before: Game, command: Command) -> Bool {
     :undo(count) if count <= before.moves.size =>
       @has_moves(before, before.moves[..before.moves.size - count])
     :restart => @has_moves(before, [])
-    :hint => @number == before.number and @moves == before.moves and @studio == before.studio
+    :nudge => identical(self, Game { ..before, has_asked_here: true })
+    :hint => identical(self, Game { ..before, hints_given: @hints_given })
     :next if before.number < Int.max_value() => @is_fresh(before.number + 1)
     :play(some(number)) if number >= 1 => @is_fresh(number)
     else => identical(self, before)
@@ -211,11 +225,14 @@ spec fn Game.is_open_after(self, moves: [Move]) -> Bool {
     and any stroke in studio.strokes { not stroke.is_painted }
 }
 
-// Only the moves have changed, and with them the studio.
+// Only the moves have changed, and with them the studio. It's a new place to ask for a nudge.
 spec fn Game.has_moves(self, before: Game, moves: [Move]) -> Bool {
-  @moves == moves and @number == before.number and @hints_given == before.hints_given
+  @moves == moves
+    and @number == before.number
+    and @hints_given == before.hints_given
+    and not @has_asked_here
 }
 
 spec fn Game.is_fresh(self, number: Int) -> Bool {
-  @number == number and @moves.size == 0 and @hints_given == 0
+  @number == number and @moves.size == 0 and @hints_given == 0 and not @has_asked_here
 }

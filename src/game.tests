@@ -27,7 +27,7 @@ test "help names each move and each other command" {
     .filter(line => line.starts_with("  "))
     .map(line => line.trim().cut(' ').0)
   expect named.join(" ")
-    == "grind water pour paint discard undo restart hint recipe look next play quit"
+    == "grind water pour paint discard undo restart nudge hint recipe look next play quit"
 }
 
 test "a refusal says why" {
@@ -223,6 +223,138 @@ test "a shorter way than the recipe's is praised" {
     "g c, w c 4, paint c, w a, p c a, paint a, p c a, paint a, w c, paint c, g b, w b, paint b"
   )
   expect reply.contains("took fewer moves")
+}
+
+test "a nudge names a stroke, and gives its moves when it's asked again" {
+  var game = Game(1)
+  _ = game.say("g b, w b, paint b")
+  expect game.say("nudge") == "Aim for the hill 1/4. You can finish in 8 moves."
+  expect game.say("nudge") == """
+    Aim for the hill 1/4. You can finish in 8 moves.
+    Try: water B, paint B
+    """
+
+  _ = game.say("water B, paint B")
+  expect game.say("NUDGE") == "Aim for the peak 1/8. You can finish in 6 moves."
+
+  _ = game.say("w b, paint b, w b, paint b, w b")
+  expect game.say("nudge") == "Aim for the mist 1/32. You can finish in 1 move."
+  expect game.say("nudge") == "Aim for the mist 1/32. You can finish in 1 move.\nTry: paint B"
+
+  _ = game.say("paint B")
+  for _ in 0..2 { expect game.say("nudge") == "The painting is finished." }
+}
+
+fn Game.expect_nudges(edit self, aim: Str, moves: Str, ending: Str = "") {
+  expect @say("nudge") == "Aim for the {aim}{ending}"
+  expect @say("nudge") == "Aim for the {aim}\nTry: {moves}{ending}"
+}
+
+fn to_match(count: Int) -> Text {
+  "\nThat spends more ink than the recipe. To match it, type undo {count}."
+}
+
+test "with no way, a nudge says the same each time, and there's no new warning" {
+  var game = Game(2)
+  expect not game.say("g a, d a, g b, w b 3, d b 1, w b, g a").contains("Dead end")
+  for _ in 0..2 {
+    expect game.say("nudge") == "I see no short way from here. Type undo 7, and ask again."
+  }
+
+  expect not game.say("look").contains("Dead end")
+  expect game.say("undo 7").starts_with(
+    "You take back: grind A, discard A, grind B, water B 3, discard B 1, water B, grind A\n"
+  )
+  game.expect_nudges("sail 1/2. You can finish in 11 moves.", "grind B, water B, paint B")
+}
+
+test "nudges lead back to a way, and then to one on the recipe's ink" {
+  var game = Game(2)
+  _ = game.say("g b, w b, paint b, w b 2, paint b, w b 2, paint b")
+  expect game.say("nudge") == "I see no short way from here. Type undo 2, and ask again."
+
+  _ = game.say("undo 2")
+  game.expect_nudges(
+    "river 1/12. You can finish in 9 moves.",
+    "grind A, water B 2, paint B",
+    to_match(2),
+  )
+
+  _ = game.say("u 2")
+  game.expect_nudges("boat 3/4. You can finish in 8 moves.", "grind B, paint B")
+}
+
+test "a nudge may discard part of a dish, and may go back past several strokes" {
+  var game = Game(3)
+  _ = game.say("g b, w b 2, paint b, w b 2, paint b, w a, p b a, paint a")
+  game.expect_nudges(
+    "stalk 2/9. You can finish in 6 moves.",
+    "grind B, discard B 2, water B, paint B",
+    to_match(5),
+  )
+
+  _ = game.say("undo 5")
+  expect game.say("nudge") == "Aim for the stalk 2/9. You can finish in 9 moves."
+}
+
+test "a nudge follows the recipe where no short way matches its ink" {
+  var game = Game(6)
+  _ = game.say("w b, d b")
+  game.expect_nudges(
+    "heron 7/12. You can finish in 19 moves.",
+    "grind A, water A, pour A B, water A, pour A B, grind B, paint B",
+  )
+
+  _ = game.say("g a, w a, p a b")
+  game.expect_nudges(
+    "heron 7/12. You can finish in 16 moves.",
+    "grind A, water B, pour B A, paint A",
+  )
+
+  _ = game.say("restart")
+  _ = game.say("g b, w b 2, paint b")
+  expect game.say("nudge") == "Aim for the reeds 1/2. You can finish in 11 moves.{to_match(3)}"
+}
+
+test "a nudge works with three dishes" {
+  var game = Game(5)
+  _ = game.say("g c, w c 4, paint c, g b")
+  game.expect_nudges("teapot 3/5. You can finish in 8 moves.", "pour C B, paint B")
+
+  _ = game.say("pour C B, paint B")
+  game.expect_nudges("cup 2/5. You can finish in 6 moves.", "pour C B, paint B")
+}
+
+fn asked_once() -> Game {
+  var game = Game(1)
+  _ = game.say("g b, w b, paint b")
+  _ = game.say("nudge")
+  game
+}
+
+test "having asked ends when a move, undo, restart, next or play takes effect" {
+  var game = asked_once()
+  _ = game.say(each("w a", "w a, d a", "undo", "undo 3", "restart", "next", "play 1"))
+  expect not game.say("nudge").contains("Try:")
+}
+
+test "having asked outlasts refused lines, look, help, hint and recipe" {
+  var game = asked_once()
+  _ = game.say(
+    each(
+      "paint b",
+      "w a, w c",
+      "stir",
+      "undo 4",
+      "undo 0",
+      "play 0",
+      "look",
+      "help",
+      "hint",
+      "recipe",
+    )
+  )
+  expect game.say("nudge").ends_with("Try: water B, paint B")
 }
 
 const typed_lines: List<Str> = [

@@ -22,6 +22,7 @@ pub type Command =
   | look
   | undo(MoveCount)
   | restart
+  | nudge
   | hint
   | recipe
   | next
@@ -39,6 +40,7 @@ pub fn parse_command(line: Str) -> Command {
     ["undo" | "u", word] if parse_count(word) is some(count) => :undo(count)
     ["undo" | "u", ..] => :misspelled(:bad_undo)
     ["restart"] => :restart
+    ["nudge"] => :nudge
     ["hint"] => :hint
     ["recipe"] => :recipe
     ["next" | "n"] => :next

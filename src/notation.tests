@@ -18,6 +18,7 @@ test "each command, in each of its spellings" {
   expect parse_command(each("Undo", "u", "undo 1")) == :undo(1)
   expect parse_command(each("undo 12", "U  012")) == :undo(12)
   expect parse_command("restart") == :restart
+  expect parse_command(each("nudge", "NUDGE")) == :nudge
   expect parse_command("hint") == :hint
   expect parse_command("recipe") == :recipe
   expect parse_command(each("next", "n")) == :next

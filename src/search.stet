@@ -164,8 +164,8 @@ fn Search.consider(edit self, path: Path) {
   @leads.push(lead, (a, b) => a.is_before(b))
 }
 
-fn Search.moves_of(self, take path: Path) -> List<Move> {
-  var moves = List<Move>()
+fn Search.moves_of(self, whole: Path) -> List<Move> {
+  var moves = List<Move>(), path = whole
   while path.last is some((earlier, choice)) {
     moves.push(@choices[choice])
     path = @paths[earlier]
