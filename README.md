@@ -38,6 +38,8 @@ With no number, a move takes one spoonful, but `discard` takes them all. Commas 
 A nudge looks at every way to finish that has at most three other moves before each stroke, and at
 the rest of the recipe if your table matches some point in it. It chooses the least ink, and then
 the fewest moves. If it finds no way, or none on the recipe's ink, it says how many moves to undo.
+Once it has shown you moves, you earn no praise for beating the recipe on that commission, until you
+open it again.
 
 ## What's proved
 For any dishes, shades and moves (src/studio.stet):

@@ -13,7 +13,8 @@ pub type Game {
   studio: Studio,
   moves: List<Move> = [],
   hints_given: Int = 0,
-  has_asked_here: Bool = false,  // for a nudge
+  has_asked_here: Bool = false,   // for a nudge
+  was_shown_moves: Bool = false,  // by a nudge, since this commission was opened
 }
   claim @commission == book.commission(@number)
 
@@ -109,7 +110,7 @@ fn Game.painting_and_status(self) -> List<Text> {
 
 fn Game.status(self) -> List<Text> {
   if @studio.is_finished() {
-    verdict = view.verdict(@commission, @studio, @moves.size)
+    verdict = view.verdict(@commission, @studio, @moves.size, @was_shown_moves)
     return verdict + ["Type next for another commission, recipe to compare, or restart."]
   }
 
@@ -146,7 +147,9 @@ fn Game.restart(edit self) -> List<Text> {
 
 fn Game.nudge(edit self) -> List<Text> {
   advised = nudge.advise(@commission, @moves, @studio)
-  with_moves = replace(edit @has_asked_here, true)
+  with_moves = @has_asked_here and advised is :on_course(_) | :wasteful(_, _)
+  @has_asked_here = true
+  if with_moves { @was_shown_moves = true }
   advice.word_nudge(@commission, @studio, advised, with_moves)
 }
 
@@ -206,7 +209,16 @@ spec fn Game.follows(self, before: Game, command: Command) -> Bool {
     :undo(count) if count <= before.moves.size =>
       @has_moves(before, before.moves[..before.moves.size - count])
     :restart => @has_moves(before, [])
-    :nudge => identical(self, Game { ..before, has_asked_here: true })
+    :nudge => identical(self, Game {
+      ..before,
+      has_asked_here: true,
+      was_shown_moves: @was_shown_moves,
+    })
+      and if before.was_shown_moves {
+        @was_shown_moves
+      } else {
+        before.has_asked_here or not @was_shown_moves
+      }
     :hint => identical(self, Game { ..before, hints_given: @hints_given })
     :next if before.number < Int.max_value() => @is_fresh(before.number + 1)
     :play(some(number)) if number >= 1 => @is_fresh(number)
@@ -230,9 +242,14 @@ spec fn Game.has_moves(self, before: Game, moves: [Move]) -> Bool {
   @moves == moves
     and @number == before.number
     and @hints_given == before.hints_given
+    and @was_shown_moves == before.was_shown_moves
     and not @has_asked_here
 }
 
 spec fn Game.is_fresh(self, number: Int) -> Bool {
-  @number == number and @moves.size == 0 and @hints_given == 0 and not @has_asked_here
+  @number == number
+    and @moves.size == 0
+    and @hints_given == 0
+    and not @has_asked_here
+    and not @was_shown_moves
 }

@@ -357,6 +357,33 @@ test "having asked outlasts refused lines, look, help, hint and recipe" {
   expect game.say("nudge").ends_with("Try: water B, paint B")
 }
 
+const twelve_in_twelve =
+  "g b, w b 2, paint b, w b 2, paint b, g a, p b a, paint a, p b a, paint a, g a, paint a"
+
+test "after a nudge has shown moves, a shorter way isn't praised until a commission is opened" {
+  var game = Game(12)
+  game.expect_nudges("sun 1/3. You can finish in 12 moves.", "grind B, water B 2, paint B")
+  for line in ["restart", "undo 12"] {
+    _ = game.say(line)
+    expect game.say(twelve_in_twelve).contains("It can't be done with less.")
+  }
+
+  _ = game.say("play 12")
+  expect game.say("nudge") == "Aim for the sun 1/3. You can finish in 12 moves."
+  expect game.say(twelve_in_twelve).contains("The pupil outdoes the master.")
+}
+
+test "asking twice costs no praise if no moves were shown" {
+  var game = Game(12)
+  _ = game.say("g b 4, d b")
+  for _ in 0..2 { expect game.say("nudge").starts_with("I see no short way") }
+
+  _ = game.say("restart")
+  _ = game.say(twelve_in_twelve)
+  for _ in 0..2 { expect game.say("nudge") == "The painting is finished." }
+  expect game.say("look").contains("The pupil outdoes the master.")
+}
+
 const typed_lines: List<Str> = [
   "g a",
   "g b 2",

@@ -95,7 +95,12 @@ fn explain_mismatch(commission: Commission, studio: Studio, dish: Size) -> Text 
 }
 
 // Sets a finished painting beside the recipe's.
-pub fn verdict(commission: Commission, yours: Studio, move_count: Int) -> List<Text> {
+pub fn verdict(
+  commission: Commission,
+  yours: Studio,
+  move_count: Int,
+  was_shown_moves: Bool,
+) -> List<Text> {
   recipe = replay(commission.brief, commission.recipe) catch _ { panic("every recipe was checked") }
   (your_ledger, recipe_ledger) = (yours.ledger(), recipe.ledger())
   rows: List<List<Text>> = [
@@ -110,7 +115,7 @@ pub fn verdict(commission: Commission, yours: Studio, move_count: Int) -> List<T
   extra_ink = yours.ink_ground - recipe.ink_ground
   judgment = if extra_ink > 0 {
     "You ground {spoonfuls(extra_ink)} more than the recipe. Could the leftovers have gone further?"
-  } else if move_count < commission.recipe.size {
+  } else if move_count < commission.recipe.size and not was_shown_moves {
     "You ground no more than the recipe, and took fewer moves. The pupil outdoes the master."
   } else {
     "You ground no more than the recipe. It can't be done with less."
