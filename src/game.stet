@@ -155,7 +155,9 @@ fn Game.nudge(edit self) -> List<Text> {
 
 fn Game.hint(edit self) -> List<Text> {
   @hints_given += 1
-  advice.outline(@commission, @hints_given - 1)
+  outline = advice.outline(@commission, @hints_given - 1)
+  if @moves.is_empty() or @studio.is_finished() { return outline }
+  outline + ["", "Type nudge for help from where you are."]
 }
 
 // Makes all of the line's moves, or none of them.

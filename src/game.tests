@@ -149,6 +149,18 @@ test "hints give the order, and then one more shade each time, even after a rest
   expect game.say("hint") == game.say("recipe")
 }
 
+test "a hint points to nudge while a move stands and the painting is unfinished" {
+  var game = Game(1)
+  expect not game.say("hint").contains("nudge")
+
+  _ = game.say("g b, w b, paint b")
+  expect game.say("hint").ends_with("mist 1/32  ...\n\nType nudge for help from where you are.")
+  expect not game.say("recipe").contains("nudge")
+
+  _ = game.say(each("undo 3", "w b, paint b, w b, paint b, w b, paint b, w b, paint b"))
+  expect not game.say("hint").contains("nudge")
+}
+
 test "typing the recipe as it's shown finishes the painting" {
   var game = Game(each(1..=12))
   for row in game.say("recipe").lines()[2..] {
