@@ -1,4 +1,5 @@
 // Finds the best short way to finish a painting, by an A* search.
+import arrays
 import ./fraction { Fraction }
 import ./notation
 import ./palette { Palette, Tone, full_darkness }
@@ -143,7 +144,7 @@ fn Search.extend(edit self, at: u32) {
 // Keeps a path as a lead, unless it can't be finished or another gets there at least as well.
 fn Search.consider(edit self, path: Path) {
   position = path.position
-  if path.since_stroke == max_other_moves and not @can_paint(position) { return }
+  if not @may_paint_within(position, max_other_moves - path.since_stroke) { return }
   ink_needed = @least_ink(position) else return
 
   score = (path.length, path.opening)
@@ -227,18 +228,49 @@ fn Search.stroke_for(self, position: Position, dish: Size) -> Size? {
   none
 }
 
-fn Search.can_paint(self, position: Position) -> Bool {
-  for dish in 0..max_dishes {
-    if @stroke_for(position, dish) is not none { return true }
+fn Position.holds(self, tone: Tone) -> Bool { @dishes.any(dish => dish.tone == tone) }
+
+// The rest of this file estimates what finishing takes. An estimate that's too low only costs time,
+// but one that's too high can lose the best way.
+
+// Returns false only if no stroke can follow this many other moves. Most paths end here.
+fn Search.may_paint_within(self, position: Position, moves: Int) -> Bool {
+  if moves > 1 { return true }
+
+  for stroke, shade in @shades {
+    if position.is_painted[stroke] { continue }
+    if position.holds(shade) or (moves == 1 and @may_mix(position, shade)) { return true }
   }
 
   false
 }
 
-fn Position.holds(self, tone: Tone) -> Bool { @dishes.any(dish => dish.tone == tone) }
+// Returns true if one move makes this shade, or anything that rounding could hide it in.
+fn Search.may_mix(self, position: Position, shade: Tone) -> Bool {
+  wanted = @palette.darkness(shade)
+  excesses = arrays.map(position.dishes, dish => @palette.darkness(dish.tone) - wanted)
+  for to, capacity in @capacities {
+    held = position.dishes[to].spoons
+    if held == 0 { continue }
 
-// The rest of this file estimates what finishing takes. An estimate that's too low only costs time,
-// but one that's too high can lose the best way.
+    for added in 1..=capacity - held {
+      excess = excesses[to] * held
+      if (excess - wanted * added).abs() <= capacity { return true }
+      if added <= position.ink_left
+          and (excess + (full_darkness - wanted) * added).abs() <= capacity {
+        return true
+      }
+
+      for from, source in position.dishes {
+        if added <= source.spoons and (excess + excesses[from] * added).abs() <= capacity {
+          return true
+        }
+      }
+    }
+  }
+
+  false
+}
 
 // Each stroke takes a move, and one more if its shade has yet to be mixed.
 fn Search.least_moves(self, position: Position) -> u8 {

@@ -85,3 +85,15 @@ test "no estimate is above what the rest of a recipe takes" {
     expect search.least_moves(search.start) <= commission.recipe.size - made
   }
 }
+
+test "a path is given up one move before a stroke only if no move makes a shade" (picks: List<u8>) {
+  var search = Search(studio_after(5, ""), 3), position = search.start
+  for pick in picks.first_items(max_other_moves * max_strokes - 1) {
+    nexts = (copy search.choices).filter_map(move => search.after(position, move))
+    if nexts.any(next => search.may_paint_within(next, 0)) {
+      expect search.may_paint_within(position, 1)
+    }
+
+    position = nexts[pick % nexts.size]
+  }
+}
