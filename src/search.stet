@@ -148,7 +148,8 @@ fn Search.consider(edit self, path: Path) {
   ink_needed = @least_ink(position) else return
 
   score = (path.length, path.opening)
-  edit records = @records.get_or_insert(position, [(u8.max_value(), 0); max_other_moves + 1])
+  key = @with_twins_in_order(position)
+  edit records = @records.get_or_insert(key, [(u8.max_value(), 0); max_other_moves + 1])
   if records[path.since_stroke] <= score { return }
   for since_stroke in path.since_stroke..=max_other_moves {
     if score < records[since_stroke] { records[since_stroke] = score }
@@ -163,6 +164,20 @@ fn Search.consider(edit self, path: Path) {
 
   @paths.push(path)
   @leads.push(lead, (a, b) => a.is_before(b))
+}
+
+// Swapping the contents of two dishes of the same size makes a position no easier and no harder.
+fn Search.with_twins_in_order(self, position: Position) -> Position {
+  var dishes = position.dishes
+  for at in 1..@capacities.size {
+    (left, right) = (dishes[at - 1], dishes[at])
+    if @capacities[at - 1] == @capacities[at]
+        and (right.tone, right.spoons) < (left.tone, left.spoons) {
+      dishes.swap(at - 1, at)
+    }
+  }
+
+  Position { ..position, dishes }
 }
 
 fn Search.moves_of(self, whole: Path) -> List<Move> {

@@ -97,3 +97,9 @@ test "a path is given up one move before a stroke only if no move makes a shade"
     position = nexts[pick % nexts.size]
   }
 }
+
+test "of two dishes of the same size, the way names the one that it should" {
+  // Dishes A and B both hold 3.
+  expect found(10, "g a, w a 2", 2) == "12: pour A C 2, water A, paint A"
+  expect found(10, "g b, w b 2", 2) == "12: pour B C 2, water B, paint B"
+}
