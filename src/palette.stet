@@ -11,12 +11,17 @@ pub const black: Tone = 1
 // Black's darkness. Water's is 0.
 pub const full_darkness = 1 << 40
 
+// A commission's shades have no larger ones in their numerators.
+const small_primes = [2, 3, 5, 7, 11, 13, 17, 19]
+
 data Blend { first: Tone, first_spoons: u8, second: Tone, second_spoons: u8 }
 
 // As in the studio, pigment is counted in grains. These are so fine that they never need splitting.
 pub type Palette {
   grains: Set<Integer>,  // in one spoonful of each tone
   darknesses: List<Int>,
+  factors: List<u8>,
+  lasting_primes: List<Int>,
   blends: Map<Blend, Tone>,
 }
 
@@ -33,11 +38,16 @@ pub fn Palette.new(strengths: [Fraction], capacity: Int, depth: Size) -> Palette
     grains_in_black = grains_in_black.mul(Integer.from_int(spoons).pow(depth))
   }
 
-  Palette {
+  var palette = Palette {
     grains: Set.of([Integer.from_int(0), grains_in_black]),
     darknesses: [0, full_darkness],
+    factors: [],
+    lasting_primes: small_primes.filter(prime => prime > capacity),
     blends: Map(),
   }
+
+  palette.factors = palette.grains.map(grains => palette.factors_of(grains))
+  palette
 }
 
 pub fn Palette.tone_of(edit self, strength: Fraction) -> Tone {
@@ -67,11 +77,26 @@ pub fn Palette.blend(
 // whether two tones match.
 pub fn Palette.darkness(self, tone: Tone) -> Int { @darknesses[tone] }
 
+// Has a bit for each small prime that divides a tone's grains, and is larger than any dish. No
+// blend divides by such a prime, so if all that goes into a blend has its bit, so does the blend.
+pub fn Palette.lasting_factors(self, tone: Tone) -> u8 { @factors[tone] }
+
+fn Palette.factors_of(self, grains: Integer) -> u8 {
+  var bits: u8 = 0
+  for at, prime in @lasting_primes {
+    division = grains.div_rem_floor(Integer.from_int(prime)) else panic("a prime isn't zero")
+    if division.remainder.is_zero() { bits |= u8(1 << at) }
+  }
+
+  bits
+}
+
 fn Palette.tone_with(edit self, take grains: Integer) -> Tone {
   if @grains.position(grains) is some(known) { return Tone(known) }
 
   share = grains.mul_int(full_darkness).div_rem_floor(@grains.key_at(black))
   @darknesses.push(share?.quotient.to_int() else panic("a strength is from 0 to 1"))
+  @factors.push(@factors_of(grains))
   @grains.put(grains)
   Tone(@grains.size - 1)
 }

@@ -24,3 +24,14 @@ test "blends stay exact to the palette's full depth" {
   for _ in 0..15 { tone = palette.blend(tone, 1, water, u8(spoons - 1)) }
   expect tone == palette.tone_of(Fraction.of(1, spoons.pow(15)))
 }
+
+test "a factor lasts only if it's larger than any dish" {
+  capacity = each(4, 5)
+  var palette = Palette([Fraction.of(5, 6), Fraction.of(7, 8)], capacity, 1)
+  (fives, sevens) = (palette.tone_of(Fraction.of(5, 6)), palette.tone_of(Fraction.of(7, 8)))
+  expect (palette.lasting_factors(fives) != 0) == (capacity == 4)
+  expect palette.lasting_factors(sevens) != 0 and palette.lasting_factors(black) == 0
+
+  diluted = palette.blend(sevens, 1, water, 2)
+  expect palette.lasting_factors(diluted) == palette.lasting_factors(sevens)
+}

@@ -314,12 +314,28 @@ fn Search.least_ink(self, position: Position) -> u8? {
   }
 
   for ink in 0..=position.ink_left {
-    if @are_dark_enough(position, spoonfuls) { return ink }
+    if @are_dark_enough(position, spoonfuls) and (ink > 0 or not @is_stuck_on_a_factor(position)) {
+      return ink
+    }
+
     for at in reverse 1..spoonfuls.size { spoonfuls[at] = spoonfuls[at - 1] }
     spoonfuls[0] = full_darkness
   }
 
   none
+}
+
+// Without fresh ink, dishes of 7/8 and 7/12 only ever make sevens, and never a 1/6.
+fn Search.is_stuck_on_a_factor(self, position: Position) -> Bool {
+  var common = u8.max_value()
+  for dish in position.dishes { common &= @palette.lasting_factors(dish.tone) }
+  for stroke, shade in @shades {
+    if not position.is_painted[stroke] and (common & ~@palette.lasting_factors(shade)) != 0 {
+      return true
+    }
+  }
+
+  false
 }
 
 // Blending never adds to the pigment in the darkest n spoonfuls, so those have to cover the darkest

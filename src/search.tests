@@ -103,3 +103,8 @@ test "of two dishes of the same size, the way names the one that it should" {
   expect found(10, "g a, w a 2", 2) == "12: pour A C 2, water A, paint A"
   expect found(10, "g b, w b 2", 2) == "12: pour B C 2, water B, paint B"
 }
+
+test "a factor that no dish can divide out takes fresh ink to be rid of" {
+  // The dishes have 7/12 and 7/8, and the pond is 1/6.
+  expect least_ink_after(4470, "w c, g c, paint c, g c 3, w b, p c b 2") is none
+}
