@@ -91,7 +91,7 @@ pub fn ink_spent(moves: [Move]) -> Int {
   moves.sum(move => if move is :grind(_, spoons) { spoons } else { 0 })
 }
 
-proof fn ink_spent_is_ground(start: Studio, moves: [Move]) {
+pub proof fn ink_spent_is_ground(start: Studio, moves: [Move]) {
   claim if start.after_all(moves) is some(end) {
     end.ink_ground
       == start.ink_ground + moves.sum(move => if move is :grind(_, spoons) { spoons } else { 0 })

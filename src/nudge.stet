@@ -1,8 +1,8 @@
 // Decides what to advise from the player's own position.
-import ./commission { Commission, ink_spent, replay }
+import ./commission { Commission, ink_spent, ink_spent_is_ground, replay }
 import ./notation { MoveCount }
 import ./search
-import ./studio { Move, Studio }
+import ./studio { Move, Studio, refusal_is_final }
 
 pub type Nudge =
   | finished
@@ -10,14 +10,29 @@ pub type Nudge =
   | wasteful(List<Move>, MoveCount)  // the best way, and what to undo to match the recipe's ink
   | lost(MoveCount)                  // what to undo to have a way
 
-// `studio` is what the moves that were made have left.
 pub fn advise(commission: Commission, made: [Move], studio: Studio) -> Nudge {
+  proved require Studio(commission.brief).after_all(made) == studio
+  claim (result is :finished) == every stroke in studio.strokes { stroke.is_painted }
+
+  // The advice never leads astray. The recipe leaves one spoonful of the inkstick.
+  spec all_ink = commission.brief.ink
+  claim match result {
+    :finished => true
+    :on_course(way) => finishes(studio, way, all_ink - 1)
+    :wasteful(way, count) => finishes(studio, way, all_ink)
+      and not finishes(studio, way, all_ink - 1)
+      and can_finish_after_undo(commission, made, count, all_ink - 1)
+    :lost(count) => can_finish_after_undo(commission, made, count, all_ink)
+  }
+
   if studio.is_finished() { return :finished }
 
   way = best_way(commission, studio, commission.brief.ink)
     else return :lost(moves_to_undo(commission, made, commission.brief.ink))
 
   recipe_ink = ink_spent(commission.recipe)
+  proof ink_spent_is_ground(Studio(commission.brief), commission.recipe)
+  proof ink_spent_is_ground(studio, way)
   if studio.ink_ground + ink_spent(way) <= recipe_ink { return :on_course(way) }
   :wasteful(way, moves_to_undo(commission, made, recipe_ink))
 }
@@ -25,6 +40,9 @@ pub fn advise(commission: Commission, made: [Move], studio: Studio) -> Nudge {
 // Goes back to just after the latest earlier stroke that has a way within this ink, or else to the
 // start, where the recipe is one.
 fn moves_to_undo(commission: Commission, made: [Move], ink_in_all: Int) -> MoveCount {
+  require ink_in_all >= commission.brief.ink - 1
+  claim can_finish_after_undo(commission, made, result, ink_in_all)
+
   for kept in reverse 1..made.size {
     if made[kept - 1] is not :paint(_) { continue }
 
@@ -32,11 +50,14 @@ fn moves_to_undo(commission: Commission, made: [Move], ink_in_all: Int) -> MoveC
     if best_way(commission, studio, ink_in_all) is not none { return made.size - kept }
   }
 
+  prove finishes(Studio(commission.brief), commission.recipe, ink_in_all)
   made.size
 }
 
 // Returns the best way after which no more than `ink_in_all` has been ground.
 fn best_way(commission: Commission, studio: Studio, ink_in_all: Int) -> List<Move>? {
+  claim if result is some(way) { finishes(studio, way, ink_in_all) }
+
   if studio.ink_ground > ink_in_all { return none }
 
   // If the rest of the recipe is a way, there's no use in searching with more ink than it takes.
@@ -75,11 +96,38 @@ fn are_alike(a: Studio, b: Studio) -> Bool {
 
 // The search has its own copy of the rules, so the studio's have the last word.
 fn is_way(start: Studio, moves: [Move], ink_in_all: Int) -> Bool {
+  claim result == finishes(start, moves, ink_in_all)
+
   var studio = copy start
-  for move in moves {
+  for at, move in moves {
+    invariant start.after_all(moves[..at]) == studio
+    invariant every made in 0..at { not start.is_finished_by(moves[..made]) }
+
+    proof refusal_is_final(start, moves, at + 1)
     if studio.is_finished() { return false }
     studio.apply(move) catch _ { return false }
   }
 
   studio.is_finished() and studio.ink_ground <= ink_in_all
+}
+
+// The rest of this file states the rules for the claims above, apart from the code.
+
+// The rules allow each move in turn, and the last one finishes the painting within this much ink.
+spec fn finishes(start: Studio, moves: [Move], ink_in_all: Int) -> Bool {
+  start.is_finished_by(moves)
+    and start.after_all(moves) is some(end)
+    and end.ink_ground <= ink_in_all
+    and every made in 0..moves.size { not start.is_finished_by(moves[..made]) }
+}
+
+spec fn can_finish_after_undo(
+  commission: Commission,
+  made: [Move],
+  count: Int,
+  ink_in_all: Int,
+) -> Bool {
+  1 <= count <= made.size
+    and Studio(commission.brief).after_all(made[..made.size - count]) is some(studio)
+    and any moves: List<Move> { finishes(studio, moves, ink_in_all) }
 }
