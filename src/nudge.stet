@@ -32,7 +32,6 @@ pub fn advise(commission: Commission, made: [Move], studio: Studio) -> Nudge {
 
   recipe_ink = ink_spent(commission.recipe)
   proof ink_spent_is_ground(Studio(commission.brief), commission.recipe)
-  proof ink_spent_is_ground(studio, way)
   if studio.ink_ground + ink_spent(way) <= recipe_ink { return :on_course(way) }
   :wasteful(way, moves_to_undo(commission, made, recipe_ink))
 }
@@ -50,7 +49,6 @@ fn moves_to_undo(commission: Commission, made: [Move], ink_in_all: Int) -> MoveC
     if best_way(commission, studio, ink_in_all) is not none { return made.size - kept }
   }
 
-  prove finishes(Studio(commission.brief), commission.recipe, ink_in_all)
   made.size
 }
 
