@@ -62,7 +62,9 @@ For each line that you type, once it has been read as a command (src/game.stet):
 - A line's moves are all made if the rules allow each in turn and none comes after the last stroke.
   Otherwise nothing changes, as with a misspelled line, `look`, `help` or `recipe`.
 - The studio is always just what your moves so far would leave, from clean dishes. `undo` takes off
-  the last move, `restart` takes off all of them, and `hint` takes off none.
+  as many moves as you ask for, or none if you haven't made that many. `restart` takes off all of
+  them.
+- `nudge` and `hint` never change your dishes, ink, strokes or moves.
 - `next` and `play` begin that number's commission afresh, and only `quit` leaves the game.
 
 For advice and commissions (src/advice.stet, src/book.stet):
@@ -86,7 +88,23 @@ every commission in play has passed that check, and that passing it means this:
 The inventor drops a draft that fails. If all of its 1,000 drafts did, a hand-picked commission
 would stand in. A hand-picked one that failed would stop the program, and all six are tested.
 
+Each way that a nudge finds is played through by the same rules too, and one that failed would stop
+the program (src/nudge.stet). It's proved that, with that check:
+- The rules allow each move of the way that a nudge chooses, and its last move finishes the painting.
+- A nudge counts its way as spending more ink than the recipe if and only if it does.
+- If a nudge advises an undo, you've made that many moves, and the painting can be finished from
+  there. If it's to match the recipe's ink, it can be finished on that ink.
+
 ## What's only tested
+- That a nudge misses no way, chooses the best one and goes back no further than it should, and that
+  its reply words all this rightly. test/nudges.py compares replies with a plain model's, though
+  only late in a painting, since the model is slow.
+- That doing as the nudges say, one after another, finishes the painting. test/nudges.py does so
+  from 750 positions.
+- That a nudge answers within two seconds (test/speed.py). Of 200,000 random positions with three
+  dishes, 999 in 1,000 took under 0.1 s, and the slowest took 1.2 s. The worst that's known takes
+  about 2 s.
+- When a nudge shows its "Try" line, and the praise that's withheld afterward.
 - That a number keeps its puzzle: 16 are written out in src/book.tests, and test/puzzles.py has
   digests of the first 4,000 and of 1,000 very large ones.
 - That the inventor doesn't crash or run out of drafts, for those numbers and some random ones.

@@ -260,7 +260,8 @@ fn Search.may_paint_within(self, position: Position, moves: Int) -> Bool {
   false
 }
 
-// Returns true if one move makes this shade, or anything that rounding could hide it in.
+// Returns false only if no one move makes this shade. A blend has it if the spoonfuls' excesses
+// over it cancel out, and rounding can put each spoonful's off by one.
 fn Search.may_mix(self, position: Position, shade: Tone) -> Bool {
   wanted = @palette.darkness(shade)
   excesses = arrays.map(position.dishes, dish => @palette.darkness(dish.tone) - wanted)
