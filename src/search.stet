@@ -1,5 +1,4 @@
 // Finds the best short way to finish a painting, by an A* search.
-import arrays
 import ./fraction { Fraction }
 import ./notation
 import ./palette { Palette, Tone, full_darkness }
@@ -264,7 +263,9 @@ fn Search.may_paint_within(self, position: Position, moves: Int) -> Bool {
 // over it cancel out, and rounding can put each spoonful's off by one.
 fn Search.may_mix(self, position: Position, shade: Tone) -> Bool {
   wanted = @palette.darkness(shade)
-  excesses = arrays.map(position.dishes, dish => @palette.darkness(dish.tone) - wanted)
+  var excesses = [0; max_dishes]
+  for at, dish in position.dishes { excesses[at] = @palette.darkness(dish.tone) - wanted }
+
   for to, capacity in @capacities {
     held = position.dishes[to].spoons
     if held == 0 { continue }
