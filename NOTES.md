@@ -1,8 +1,9 @@
 # Notes
 
 ## Open questions about the spec
-- Is `undo +2` a whole number of moves? Here it's refused, as `water A +2` is.
-- Does `restart` take effect when no move stands? Here it does, so it ends "already asked".
+- Should the undo or restart stand when a move after it is refused or misspelled, as in
+  `restart, water Z`? Doing it first, as if the moves were on the next line, would let a refused
+  line cost moves that can't be got back, against rule 5. So here the whole line changes nothing.
 
 ## Rules that must always hold
 1. All the pigment that I've ground is in the dishes, on the paper or in the waste jar.
@@ -19,6 +20,9 @@
 9. If I keep doing what `nudge` says, from any position, every move is accepted and I finish the
    painting.
 10. Asking for a nudge never changes my dishes, ink, strokes or moves.
+11. An undo or restart never counts as a move, for a later undo or in the final comparison.
+12. Alone on its line, an undo or a restart gives its full answer, with the table, and never the
+    short one that it gives before a comma.
 
 ## Other rules
 - Ink is spent in whole spoonfuls, and the shades may be painted in any order.
@@ -28,7 +32,15 @@
 - If any move on a line is refused or misspelled, none of that line's moves is made. Undo takes
   back moves, not lines, and gives back any ink that they ground.
 - `undo N` does what N undos would, and lists the moves in the order that they were made. It changes
-  nothing if fewer than N stand, or if N isn't one whole number from 1 up.
+  nothing if fewer than N stand, or if N isn't one whole number from 1 up, in digits alone (not `+2`).
+- A line may begin with `undo`, `undo N` or `restart`, and go on with a comma and moves, which are
+  made from there, on a finished painting too. The reply is "You take back: ..." or "You start
+  again.", a blank line, and the moves' reply. No other command joins with a comma.
+- If that undo can't be done, the reply is what it would say alone, whatever follows the comma.
+  Otherwise a misspelled move gets just its advice, and a refused one gets its refusal and then
+  "Nothing was taken back." In each case the line changes nothing.
+- After a comma, anything that begins with the word `undo`, `u` or `restart` is a misspelled move.
+  A line with several misspellings is told of the first.
 - A finished painting takes no more moves, though it can be undone or restarted.
 - `restart`, `next`, `play` and `quit` drop the painting without asking, and can't be undone.
 - The game warns of a dead end when too little pigment is left, or when the inkstick is gone and no
@@ -40,7 +52,8 @@
 - The best way grinds the least ink. Ties go to the fewest moves, then the soonest first stroke, then
   the moves that come first alphabetically. A discard that empties its dish has no number.
 - A nudge names the best way's first stroke and its length. Asked again, it adds a "Try" line with
-  the moves up to that stroke, until a move, undo, restart, next or play takes effect.
+  the moves up to that stroke, until a move, undo, restart, next or play takes effect. A restart
+  takes effect even when no move stands.
 - If there's no way, a nudge says how many moves to undo to be just after the latest stroke that has
   one, or else at the start. If the best way takes more ink than the recipe, it does the same for a
   way on the recipe's ink. Finding no way isn't a dead end, and brings no warning.
