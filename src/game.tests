@@ -125,6 +125,21 @@ test "undo refuses too many moves, or anything but a count, and changes nothing"
   expect game.say("undo") == "There's no move to take back."
 }
 
+const put_it_first = "Put undo or restart first on the line, as in: undo 2, water A"
+
+test "an undo or restart after a move is a misspelling, and changes nothing" {
+  var game = Game(1)
+  expect game.say("g a, undo") == put_it_first
+  expect game == Game(1)
+
+  _ = game.say("g a, w a")
+  before = copy game
+  expect game.say("paint a, restart") == put_it_first
+  expect game.say("paint a, u 2, w b") == put_it_first
+  expect game.say("w b, nudge") == "I don't know that command. Type help to see them all."
+  expect game == before
+}
+
 test "restart gives back the ink and clean dishes" {
   var game = Game(2)
   _ = game.say("g a, w a, paint a, d a")

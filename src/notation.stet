@@ -12,6 +12,7 @@ pub table Misspelling | advice: Str {
   bad_paint           | "Name just the dish to paint from, as in: paint A"
   bad_discard         | "Name a dish, and perhaps how many spoonfuls, as in: discard A 1"
   bad_undo            | "Say how many moves to take back, as in: undo 2"
+  late_undo           | "Put undo or restart first on the line, as in: undo 2, water A"
 }
 
 pub type MoveCount = Int where it >= 1
@@ -54,7 +55,18 @@ pub fn parse_command(line: Str) -> Command {
 fn parse_count(word: Str) -> MoveCount? { MoveCount.of(try word.parse_size_clamped()) }
 
 pub fn parse_moves(line: Str) -> List<Move> {
-  line.lower_ascii().split(',').map(part => parse_move(part.words().list()))
+  lowered = line.lower_ascii()
+  (first, rest) = lowered.cut(',')
+  moves: List<Move> = [parse_move(first.words().list())]
+  if rest is some(later) { moves + parse_later_moves(later) } else { moves }
+}
+
+// Reads what follows a line's first comma, in lower case.
+fn parse_later_moves(rest: Str) -> List<Move> {
+  rest.split(',').map(part => match part.words().list() {
+    ["undo" | "u" | "restart", ..] => fail Misspelling.late_undo
+    words => parse_move(words)
+  })
 }
 
 fn parse_move(words: [Str]) -> Move {

@@ -27,7 +27,14 @@ test "each command, in each of its spellings" {
 }
 
 test "a line with anything but moves beside its moves is misspelled" {
-  expect parse_command(each("g a, undo", "undo, g a", "g a, stir, w a"))
+  expect parse_command(each("w b, nudge", "look, g a", "undo, g a", "g a, stir, w a"))
+    == :misspelled(:unknown_verb)
+}
+
+test "an undo or restart is misplaced only after a comma" {
+  late = each("undo", "U", "u 2", "undo 0", "Restart", "restart now")
+  expect parse_command("g a,{late}{each("", ", w b", ", stir")}") == :misspelled(:late_undo)
+  expect parse_command(each("restart now", "restart 2, g a", "stir, undo", "g a, undone"))
     == :misspelled(:unknown_verb)
 }
 
