@@ -32,7 +32,7 @@
 - If any move on a line is refused or misspelled, none of that line's moves is made. Undo takes
   back moves, not lines, and gives back any ink that they ground.
 - `undo N` does what N undos would, and lists the moves in the order that they were made. It changes
-  nothing if fewer than N stand, or if N isn't one whole number from 1 up, in digits alone (not `+2`).
+  nothing if fewer than N stand, or if N isn't one whole number from 1 up, in digits alone.
 - A line may begin with `undo`, `undo N` or `restart`, and go on with a comma and moves, which are
   made from there, on a finished painting too. The reply is "You take back: ..." or "You start
   again.", a blank line, and the moves' reply. No other command joins with a comma.

@@ -2,7 +2,7 @@
 import ./advice
 import ./book
 import ./commission { Commission, replay }
-import ./notation { Command, MoveCount }
+import ./notation { Command, MoveCount, Retreat, Sequel }
 import ./nudge
 import ./studio { Move, Studio, moves_join, refusal_is_final }
 import ./view
@@ -60,7 +60,7 @@ pub fn Game.new(number: book.Number) -> Game {
   claim result.is_fresh(number)
 
   // The recipe is one that the player could type.
-  claim result.accepts(result.commission.recipe)
+  claim accepts(result.studio, result.commission.recipe)
 
   commission = book.commission(number)
   studio = Studio(commission.brief)
@@ -83,7 +83,7 @@ pub fn Game.respond(edit self, line: Str) -> Reply {
     :quit => return :quit
     :help => help
     :look => @look()
-    :undo(count) => @undo(count)
+    :undo(count) => @undo(count) catch refused { refused.explanation }
     :restart => @restart()
     :nudge => @nudge()
     :hint => @hint()
@@ -91,6 +91,9 @@ pub fn Game.respond(edit self, line: Str) -> Reply {
     :next => @open(@number.checked_add(1))
     :play(number) => @open(number)
     :moves(moves) => @make_moves(moves) catch refused { refused.explanation }
+    :back_and_on(retreat, sequel) => @go_back_and_on(retreat, sequel) catch refused {
+      refused.explanation
+    }
     :misspelled(misspelling) => [misspelling.advice]
   })
 }
@@ -129,20 +132,63 @@ fn Game.open(edit self, wanted: Int?) -> List<Text> {
 }
 
 fn Game.undo(edit self, count: MoveCount) -> List<Text> {
-  if @moves.is_empty() { return ["There's no move to take back."] }
-  if count > @moves.size { return ["You haven't made that many moves."] }
+  report = @take_back(count)
+  [report, ""] + @status()
+}
+
+fn Game.take_back(edit self, count: MoveCount) -> Text {
+  if @moves.is_empty() {
+    fail RefusedLine { explanation: ["There's no move to take back."] }
+  }
+
+  if count > @moves.size {
+    fail RefusedLine { explanation: ["You haven't made that many moves."] }
+  }
 
   taken_back = @moves.split_off(@moves.size - count)
   @studio = replay(@commission.brief, @moves) catch _ { panic("these moves were allowed before") }
   @has_asked_here = false
-  ["You take back: {notation.write_moves(taken_back)}", ""] + @status()
+  "You take back: {notation.write_moves(taken_back)}"
 }
 
 fn Game.restart(edit self) -> List<Text> {
+  @start_again()
+  @look()
+}
+
+fn Game.start_again(edit self) {
   @moves.clear()
   @studio = Studio(@commission.brief)
   @has_asked_here = false
-  @look()
+}
+
+// A refused line has to cost nothing, and there's no redo. So this works on a copy, and keeps it
+// only if the moves are made too.
+fn Game.go_back_and_on(edit self, retreat: Retreat, sequel: Sequel) -> List<Text> {
+  claim succeeds == (sequel is :moves(moves) and (old self).goes_on_after(retreat, moves))
+  claim if fails { identical(self, old self) }
+  claim if succeeds and sequel is :moves(moves) {
+    @has_moves(old self, (old @moves)[..(old self).moves_kept(retreat)] + moves)
+  }
+
+  var trial = self
+  report: Text = match retreat {
+    :undo(count) => trial.take_back(count)
+    :restart => {
+      trial.start_again()
+      "You start again."
+    }
+  }
+
+  reply = match sequel {
+    :moves(moves) => trial.make_moves(moves) catch refused {
+      fail RefusedLine { explanation: refused.explanation + ["Nothing was taken back."] }
+    }
+    :misspelled(misspelling) => fail RefusedLine { explanation: [misspelling.advice] }
+  }
+
+  self = trial
+  [report, ""] + reply
 }
 
 fn Game.nudge(edit self) -> List<Text> {
@@ -162,13 +208,13 @@ fn Game.hint(edit self) -> List<Text> {
 
 // Makes all of the line's moves, or none of them.
 fn Game.make_moves(edit self, moves: [Move]) -> List<Text> {
-  claim succeeds == (old self).accepts(moves)
+  claim succeeds == accepts(old @studio, moves)
   claim if succeeds { @has_moves(old self, old @moves + moves) } else { identical(self, old self) }
 
   var studio = @studio, report = List<Text>()
   for at, move in moves {
     invariant @studio.after_all(moves[..at]) == studio
-    invariant every made in 0..at { @is_open_after(moves[..made]) }
+    invariant every made in 0..at { is_open_after(@studio, moves[..made]) }
 
     proof refusal_is_final(@studio, moves, at + 1)
     if studio.is_finished() { fail refusal_of(moves, at, "the painting is finished.") }
@@ -207,10 +253,12 @@ fn refusal_of(moves: [Move], at: Size, reason: Str) -> RefusedLine {
 // This is the game that a command should leave.
 spec fn Game.follows(self, before: Game, command: Command) -> Bool {
   match command {
-    :moves(moves) if before.accepts(moves) => @has_moves(before, before.moves + moves)
+    :moves(moves) if accepts(before.studio, moves) => @has_moves(before, before.moves + moves)
     :undo(count) if count <= before.moves.size =>
       @has_moves(before, before.moves[..before.moves.size - count])
     :restart => @has_moves(before, [])
+    :back_and_on(retreat, :moves(moves)) if before.goes_on_after(retreat, moves) =>
+      @has_moves(before, before.moves[..before.moves_kept(retreat)] + moves)
     :nudge => identical(self, Game {
       ..before,
       has_asked_here: true,
@@ -228,15 +276,29 @@ spec fn Game.follows(self, before: Game, command: Command) -> Bool {
   }
 }
 
-// The rules allow each move in turn, and none comes after the last stroke.
-spec fn Game.accepts(self, moves: [Move]) -> Bool {
-  @studio.after_all(moves) is not none
-    and every made in 0..moves.size { @is_open_after(moves[..made]) }
+// This is negative for an undo of more moves than stand.
+spec fn Game.moves_kept(self, retreat: Retreat) -> Int {
+  match retreat {
+    :undo(count) => @moves.size - count
+    :restart => 0
+  }
 }
 
-spec fn Game.is_open_after(self, moves: [Move]) -> Bool {
-  @studio.after_all(moves) is some(studio)
-    and any stroke in studio.strokes { not stroke.is_painted }
+// The undo or restart can be done, and the moves would be accepted from where it leads.
+spec fn Game.goes_on_after(self, retreat: Retreat, moves: [Move]) -> Bool {
+  @moves_kept(retreat) >= 0
+    and Studio(@commission.brief).after_all(@moves[..@moves_kept(retreat)]) is some(studio)
+    and accepts(studio, moves)
+}
+
+// The rules allow each move in turn, and none comes after the last stroke.
+spec fn accepts(start: Studio, moves: [Move]) -> Bool {
+  start.after_all(moves) is not none
+    and every made in 0..moves.size { is_open_after(start, moves[..made]) }
+}
+
+spec fn is_open_after(start: Studio, moves: [Move]) -> Bool {
+  start.after_all(moves) is some(studio) and any stroke in studio.strokes { not stroke.is_painted }
 }
 
 // Only the moves have changed, and with them the studio. It's a new place to ask for a nudge.

@@ -115,7 +115,7 @@ test "undo refuses too many moves, or anything but a count, and changes nothing"
     expect game.say("undo {count}") == "You haven't made that many moves."
   }
 
-  for count in ["0", "two", "1 2", "-1", "+2", "1.5", "2, g a", "99999999999999999999999x"] {
+  for count in ["0", "two", "1 2", "-1", "+2", "1.5", "99999999999999999999999x"] {
     expect game.say("undo {count}") == "Say how many moves to take back, as in: undo 2"
   }
 
@@ -145,6 +145,107 @@ test "restart gives back the ink and clean dishes" {
   _ = game.say("g a, w a, paint a, d a")
   _ = game.say("restart")
   expect game == Game(2)
+}
+
+// Expects one line to do what its two halves would, with `report` as the first half's whole reply.
+fn Game.expect_joined(edit self, line: Str, report: Str) {
+  (retreat, some(moves)) = line.cut(',') else panic("the line has no comma")
+  var stepwise = copy self
+  _ = stepwise.say(retreat)
+  reply = stepwise.say(moves)
+  expect @say(line) == "{report}\n\n{reply}"
+  expect self == stepwise
+}
+
+test "an undo goes on with moves, and isn't itself a move to take back" {
+  var game = Game(2)
+  _ = game.say("g b, w b")
+  expect game.say("undo, water B 2") == """
+    You take back: water B
+
+      Dish A    [   ]   0 of 3, empty
+      Dish B    [▒▒▒ ]  3 of 4, strength 1/3
+      To paint  boat 3/4, sail 1/2, shore 1/4, moon 1/6, river 1/12
+      Inkstick  2 of 3 spoonfuls left
+      Pigment   1 ground = 1 in dishes + 0 on paper + 0 in the waste jar
+    """
+  game.expect_joined("U , w b, paint b", "You take back: water B 2")
+  expect game.say("undo 3").starts_with("You take back: grind B, water B, paint B\n")
+  expect game.say("undo") == "There's no move to take back."
+}
+
+test "a restart goes on with moves, even when no move stands" {
+  var game = Game(3)
+  game.expect_joined("restart, w a", "You start again.")
+  _ = game.say("g b, w b 2, paint b")
+  game.expect_joined("Restart, g a, w a 2", "You start again.")
+  expect game.say("undo 3") == "You haven't made that many moves."
+  expect game.say("undo 2").starts_with("You take back: grind A, water A 2\n")
+  expect game.say("restart") == Game(3).look().join("\n")
+}
+
+test "an undo that can't be done says so, whatever follows it" {
+  var game = Game(1)
+  rest = each("g a", "w a", "w z", "stir", "undo", "")
+  expect game.say("undo, {rest}") == "There's no move to take back."
+  expect game == Game(1)
+
+  _ = game.say("g a")
+  before = copy game
+  expect game.say("undo 2, {rest}") == "You haven't made that many moves."
+  for undo in ["undo 0", "u +1", "undo 1 1", "undo x"] {
+    expect game.say("{undo}, {rest}") == "Say how many moves to take back, as in: undo 2"
+  }
+
+  expect game == before
+}
+
+test "a finished painting can be undone or restarted with moves, and only moves are counted" {
+  var game = Game(1)
+  expect game.say("g a, {"w a, paint a, ".repeat(4)}w b, w a, paint a")
+    .contains("Moves                  12      11")
+  game.expect_joined("undo 3, w a, paint a", "You take back: water B, water A, paint A")
+  expect game.say("look").contains("Moves                  11      11")
+  game.expect_joined("restart, g b", "You start again.")
+}
+
+test "an undo goes on from a dead end, with the ink that it gives back" {
+  var game = Game(1)
+  expect game.say("g a 2, d a").contains("Dead end")
+  game.expect_joined("u 2, g b 2, w b", "You take back: grind A 2, discard A")
+  expect not game.say("look").contains("Dead end")
+}
+
+test "a refused move is judged from after the undo or restart, and its line costs nothing" {
+  var game = asked_once()
+  before = copy game
+  expect game.say("undo, w b 2")
+    == "You can't water B 2: B has room for only 1 spoonful.\nNothing was taken back."
+  expect game.say("restart, g a, d b") == """
+    You can't discard B: B is empty.
+    That was move 2 of 2 on the line, so none of them was made.
+    Nothing was taken back.
+    """
+  expect game == before
+}
+
+test "a misspelled move after an undo or restart costs nothing" {
+  var game = asked_once()
+  before = copy game
+  retreat = each("undo", "u 2", "restart")
+  for rest in ["stir", "w a, nudge", "look", "quit", "play 2"] {
+    expect game.say("{retreat}, {rest}") == "I don't know that command. Type help to see them all."
+  }
+
+  for rest in ["undo", "restart, w a", "w a, u 2"] {
+    expect game.say("{retreat}, {rest}") == put_it_first
+  }
+
+  for rest in ["", " w a,"] {
+    expect game.say("{retreat},{rest}").starts_with("Put a move on each side of a comma")
+  }
+
+  expect game == before
 }
 
 test "hints give the order, and then one more shade each time, even after a restart" {
@@ -400,6 +501,16 @@ test "after a nudge has shown moves, a shorter way isn't praised until a commiss
   expect game.say(twelve_in_twelve).contains("The pupil outdoes the master.")
 }
 
+test "going back and on ends having asked, but doesn't bring the praise back" {
+  var game = Game(12)
+  _ = game.say("g b")
+  expect game.say("nudge") == "Aim for the sun 1/3. You can finish in 11 moves."
+  game.expect_joined("undo, g b", "You take back: grind B")
+  game.expect_nudges("sun 1/3. You can finish in 11 moves.", "water B 2, paint B")
+  game.expect_joined("restart, {twelve_in_twelve}", "You start again.")
+  expect game.say("look").contains("It can't be done with less.")
+}
+
 test "asking twice costs no praise if no moves were shown" {
   var game = Game(12)
   _ = game.say("g b 4, d b")
@@ -430,6 +541,9 @@ const typed_lines: List<Str> = [
   "w b, p b a, paint a",
   "undo",
   "undo 3",
+  "undo, w a",
+  "u 2, p a b, paint b",
+  "restart, g a 3",
   "look",
   "hint",
   "",

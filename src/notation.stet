@@ -17,6 +17,10 @@ pub table Misspelling | advice: Str {
 
 pub type MoveCount = Int where it >= 1
 
+// The two halves of a line such as "undo 2, water A".
+pub type Retreat = undo(MoveCount) | restart
+pub type Sequel = moves(List<Move>) | misspelled(Misspelling)
+
 pub type Command =
   | quit
   | help
@@ -29,11 +33,23 @@ pub type Command =
   | next
   | play(Int?)  // none if there isn't just one number
   | moves(List<Move>)
+  | back_and_on(Retreat, Sequel)
   | misspelled(Misspelling)
 
 pub fn parse_command(line: Str) -> Command {
   lowered = line.lower_ascii()
-  match lowered.words().list() {
+  (first, some(rest)) = lowered.cut(',') else return parse_simple_command(lowered)
+  match parse_simple_command(first) {
+    :undo(count) => :back_and_on(:undo(count), parse_sequel(rest))
+    :restart => :back_and_on(:restart, parse_sequel(rest))
+    :misspelled(:bad_undo) => :misspelled(:bad_undo)
+    else => parse_simple_command(lowered)
+  }
+}
+
+// Reads one command, or a chain of moves, in lower case.
+fn parse_simple_command(line: Str) -> Command {
+  match line.words().list() {
     ["quit" | "q" | "exit"] => :quit
     ["help" | "?"] => :help
     [] | ["look" | "l"] => :look
@@ -49,6 +65,10 @@ pub fn parse_command(line: Str) -> Command {
     ["play", ..] => :play(none)
     else => :moves(parse_moves(line) catch misspelling { return :misspelled(misspelling) })
   }
+}
+
+fn parse_sequel(rest: Str) -> Sequel {
+  :moves(parse_later_moves(rest) catch misspelling { return :misspelled(misspelling) })
 }
 
 // A number that's too large to hold is still a count, and more moves than any game has.

@@ -27,8 +27,16 @@ test "each command, in each of its spellings" {
 }
 
 test "a line with anything but moves beside its moves is misspelled" {
-  expect parse_command(each("w b, nudge", "look, g a", "undo, g a", "g a, stir, w a"))
+  expect parse_command(each("w b, nudge", "look, g a", "g a, stir, w a"))
     == :misspelled(:unknown_verb)
+}
+
+test "an undo or restart may go on with moves" {
+  moves = Sequel.moves([:grind(0, 1), :water(1, 2)])
+  expect parse_command(each("undo, g a, w b 2", "U ,G A,W B 2")) == :back_and_on(:undo(1), moves)
+  expect parse_command(each("undo 3, g a, w b 2", "u 3,g a, w b 2"))
+    == :back_and_on(:undo(3), moves)
+  expect parse_command(" Restart\t, g a, w b 2") == :back_and_on(:restart, moves)
 }
 
 test "an undo or restart is misplaced only after a comma" {
