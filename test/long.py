@@ -25,6 +25,11 @@ output = play(["play 2", "g a 2, w b 2", ", ".join(["p a b, p b a"] * rounds), "
 assert re.findall(r"strength ([\d/]+)", output)[-2:] == [str(a), str(b)]
 assert "too dark for the sail 1/2." in output
 
+# The same pours can follow a restart, or an undo of them all, on one line.
+pours = ", ".join(["p a b, p b a"] * rounds)
+output = play(["play 2", f"restart, g a 2, w b 2, {pours}", f"undo {2 * rounds}, {pours}"])
+assert re.findall(r"strength ([\d/]+)", output) == [str(a), str(b)] * 2
+
 # Each printed recipe, typed back in, finishes its commission.
 numbers = [*range(1, 1001), 2**63 - 1]
 recipes = play(line for n in numbers for line in (f"play {n}", "recipe")).split("goes like this:\n\n")[1:]

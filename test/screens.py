@@ -31,6 +31,7 @@ class Table:
             return None
         new = Table(self.sizes, self.wanted, self.ink)
         new.dishes, new.ground, new.paper, new.jar = dict(self.dishes), self.ground, self.paper, self.jar
+        new.last_move = move if verb == "discard" else move.removesuffix(" 1")
         held = self.dishes[letters[0]]
         count = int(words[-1]) if words[-1].isdigit() else max(len(held), 1) if verb == "discard" else 1
 
@@ -132,6 +133,12 @@ def random_lines(rng, recipe):
         yield ", ".join(recipe[: rng.choice([len(recipe), rng.randint(1, len(recipe))])])
         for _ in range(25):
             yield "undo" if rng.random() < 0.1 else ", ".join(random_move(rng) for _ in range(rng.choice([1, 1, 2, 3])))
+        for _ in range(5):
+            retreat = rng.choice(["undo", "undo", "undo 2", "undo 9", "restart"])
+            yield ", ".join([retreat, *(random_move(rng) for _ in range(rng.choice([1, 1, 2])))])
+        yield ", ".join(["restart", *recipe])
+        count = rng.randint(1, len(recipe))
+        yield ", ".join([f"undo {count}", *recipe[-count:]])
 
 
 seen = collections.Counter()
@@ -150,7 +157,20 @@ for number in range(1, 151):
     history = [start]
     for line, reply in zip(lines, replies([f"play {number}", *lines])[1:]):
         context = f"commission {number}, at {line!r}:\n{reply}"
-        before = history[-1]
+        moves, base, report = line.split(", "), history, ""
+        if len(moves) > 1 and moves[0] == "restart":
+            moves, base, report = moves[1:], [start], "You start again.\n\n"
+        elif len(moves) > 1 and moves[0].startswith("undo"):
+            count = int(moves[0].removeprefix("undo") or 1)
+            if count >= len(history):
+                excuse = "You haven't made that many moves." if history[1:] else "There's no move to take back."
+                assert reply == excuse, context
+                seen["too few moves to go back"] += 1
+                continue
+            taken_back = ", ".join(table.last_move for table in history[-count:])
+            moves, base, report = moves[1:], history[:-count], f"You take back: {taken_back}\n\n"
+
+        before = base[-1]
         if line == "restart":
             history = [start]
         elif line == "undo" and len(history) == 1:
@@ -158,12 +178,16 @@ for number in range(1, 151):
             continue
         elif line == "undo":
             history = history[:-1]
-        elif longer := extended(history, line.split(", ")):
+        elif longer := extended(base, moves):
+            assert reply.startswith(report), context
+            seen["back and on"] += bool(report)
             history = longer
             painted = {f"{name} {shade}" for shade, name in before.wanted.items() if shade not in history[-1].wanted}
             assert sorted(re.findall(r"You paint the (.*)\.", reply)) == sorted(painted), context
         else:
             assert reply.startswith("You can't "), context
+            assert reply.endswith("\nNothing was taken back.") == bool(report), context
+            seen["back and refused"] += bool(report)
             if miss := re.fullmatch(r"You can't paint (\w): \w is (\S+), which is (\S+) too (\w+) for the (.*)\.", reply):
                 strength = before.dishes[miss[1]][0]
                 shade = min(before.wanted, key=lambda shade: abs(shade - strength))
@@ -178,4 +202,4 @@ for number in range(1, 151):
         seen.update(re.findall(r"<- ready|inkstick is gone|shades need|more than the recipe\. \w+", reply))
 
 # Each kind of reply came up often enough to count as tested.
-assert len(seen) == 6 and min(seen.values()) >= 50, seen
+assert len(seen) == 9 and min(seen.values()) >= 50, seen
