@@ -28,12 +28,15 @@ Type `grind a, water a`, and you'll see:
 | `paint a` | paint the shade that the dish matches, with one spoonful |
 | `discard a 2` | tip spoonfuls into the waste jar |
 | `undo`, `undo 3`, `restart` | take back the last move, the last three, or all of them |
+| `undo 2, water a`, `restart, grind b` | take moves back and go on from there, in one line |
 | `nudge` | hear what to aim for from where you are, and on asking again, the moves |
 | `hint`, `recipe` | see the recipe a little at a time, or all at once |
 | `next`, `play 7` | go to another commission |
 | `look`, `help`, `quit` | see the commission again, list the commands, or leave |
 
-With no number, a move takes one spoonful, but `discard` takes them all. Commas join moves.
+With no number, a move takes one spoonful, but `discard` takes them all. Commas join moves, and
+an `undo` or `restart` may come before the first of them. If any part of a line is refused or
+misspelled, none of it is done, not even its undo or restart.
 
 A nudge looks at every way to finish that has at most three other moves before each stroke, and at
 the rest of the recipe if your table matches some point in it. It chooses the least ink, and then
@@ -64,6 +67,9 @@ For each line that you type, once it has been read as a command (src/game.stet):
 - The studio is always just what your moves so far would leave, from clean dishes. `undo` takes off
   as many moves as you ask for, or none if you haven't made that many. `restart` takes off all of
   them.
+- A line that begins with an undo or restart and goes on with moves takes off the same moves, and
+  adds just the new ones, if the undo can be done and the new moves would be accepted from there.
+  Otherwise nothing changes.
 - `nudge` and `hint` never change your dishes, ink, strokes or moves.
 - `next` and `play` begin that number's commission afresh, and only `quit` leaves the game.
 
@@ -111,5 +117,6 @@ the program (src/nudge.stet). It's proved that, with that check:
 - That a commission's five shades are different grays, with the darkest first.
 - Reading commands and moves.
 - All that's printed. test/screens.py plays 150 commissions at random, and compares the dishes, the
-  account, the warnings, the near misses and the final comparison with a plain model's.
+  account, the warnings, the near misses, the final comparison and the replies to lines such as
+  `undo 2, water A` with a plain model's.
 - Hints, and that each of the first thousand recipes can be typed back in as it's printed.

@@ -44,6 +44,7 @@ const help: List<Text> = [
   "",
   "With no number, a move takes 1 spoonful, but discard takes them all. You can",
   "shorten moves to g, w, p (pour) and d, and chain them: g a, w a, paint a",
+  "A chain may begin with undo or restart, as in: undo 2, water A",
   "",
   "  undo 2       take back the last 2 moves, or with no number the last one",
   "  restart      begin this commission again",

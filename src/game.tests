@@ -30,6 +30,11 @@ test "help names each move and each other command" {
     == "grind water pour paint discard undo restart nudge hint recipe look next play quit"
 }
 
+test "help shows that an undo or restart can go on with moves" {
+  var game = Game(1)
+  expect game.say("help").contains("begin with undo or restart, as in: undo 2, water A\n")
+}
+
 test "a refusal says why" {
   var game = Game(1)
   expect game.say("w c") == "You can't water C: there's no dish C."
