@@ -51,7 +51,7 @@ For any dishes, shades and moves (src/studio.stet):
 - A dish can paint a stroke if and only if it has exactly the shade of one that's still unpainted.
 - Each spoonful that's moved carries an exactly equal share of its dish's pigment.
 - No dish overflows, and no more ink is ground than was supplied.
-- The studio refuses a move only if it breaks a rule, and a refused move changes nothing.
+- A move is refused only if it breaks a rule, and a refused move changes nothing.
 - A picture counts as finished if and only if every stroke is painted.
 
 For the numbers that you read (src/studio.stet, src/fraction.stet):
@@ -64,12 +64,11 @@ For the numbers that you read (src/studio.stet, src/fraction.stet):
 For each line that you type, once it has been read as a command (src/game.stet):
 - A line's moves are all made if the rules allow each in turn and none comes after the last stroke.
   Otherwise nothing changes, as with a misspelled line, `look`, `help` or `recipe`.
-- The studio is always just what your moves so far would leave, from clean dishes. `undo` takes off
-  as many moves as you ask for, or none if you haven't made that many. `restart` takes off all of
-  them.
-- A line that begins with an undo or restart and goes on with moves takes off the same moves, and
-  adds just the new ones, if the undo can be done and the new moves would be accepted from there.
-  Otherwise nothing changes.
+- Your dishes, ink and strokes are always just what your moves so far would leave, from clean dishes.
+- `undo` takes back as many moves as you ask for, or none if you haven't made that many. `restart`
+  takes back all of them.
+- A line such as `undo 2, water a` or `restart, grind b` goes back, and then makes its moves from
+  there. If either part can't be done, nothing changes. The undo or restart isn't kept as a move.
 - `nudge` and `hint` never change your dishes, ink, strokes or moves.
 - `next` and `play` begin that number's commission afresh, and only `quit` leaves the game.
 
@@ -78,26 +77,29 @@ For advice and commissions (src/advice.stet, src/book.stet):
 - There's a warning to give whenever too little pigment is left, or the inkstick is gone and no dish
   is dark enough for some shade. Other dead ends get no warning. Its wording, and that the screen
   shows it just when there is one, are only tested.
-- Opening a commission always comes to an end.
+- Opening a commission never runs forever.
 
 These proofs say nothing about a crash, such as running out of memory, and they rely on the claims
 of Stet's library of big integers.
 
 ## What's checked as it runs
 Each time that a commission is opened, its recipe is played through by the same rules as yours, and
-its ink is set against the pigment that its strokes take (src/commission.stet). It's proved that
+its ink is compared with the pigment that its strokes take (src/commission.stet). It's proved that
 every commission in play has passed that check, and that passing it means this:
-- The recipe fits the dishes, paints all five strokes and leaves one spoonful of at most four.
+- The recipe fits the dishes and paints all five strokes.
+- The inkstick makes one spoonful more than the recipe grinds, and at most four.
 - The game would accept all of the recipe's moves from you, starting from clean dishes.
 - No moves could finish the painting with less ink than the recipe's.
 
-The inventor drops a draft that fails. If all of its 1,000 drafts did, a hand-picked commission
-would stand in. A hand-picked one that failed would stop the program, and all six are tested.
+To invent a commission, the game tries up to 1,000 drafts, and drops any that fail. If all did, a
+hand-picked commission would stand in. A hand-picked one that failed would stop the program, and all
+six are tested.
 
-Each way that a nudge finds is played through by the same rules too, and one that failed would stop
-the program (src/nudge.stet). It's proved that, with that check:
-- The rules allow each move of the way that a nudge chooses, and its last move finishes the painting.
-- A nudge counts its way as spending more ink than the recipe if and only if it does.
+The way to finish that a nudge chooses is played through by the same rules too, and one that failed
+would stop the program (src/nudge.stet). It's proved that, with that check:
+- The rules allow each move of that way, and its last move finishes the painting.
+- A nudge counts its way as spending more ink than the recipe if and only if it does, with the ink
+  that you've already ground.
 - If a nudge advises an undo, you've made that many moves, and the painting can be finished from
   there. If it's to match the recipe's ink, it can be finished on that ink.
 
@@ -107,13 +109,14 @@ the program (src/nudge.stet). It's proved that, with that check:
   only late in a painting, since the model is slow.
 - That doing as the nudges say, one after another, finishes the painting. test/nudges.py does so
   from 750 positions.
-- That a nudge answers within two seconds (test/speed.py). Of 200,000 random positions with three
-  dishes, 999 in 1,000 took under 0.1 s, and the slowest took 1.2 s. The worst that's known takes
-  about 2 s.
+- A nudge's speed (test/speed.py). It should answer within two seconds, and nearly always does: of
+  200,000 random positions with three dishes, 999 in 1,000 took under 0.1 s. But a few ordinary
+  positions take much longer, and the worst that's known takes 18 s (see REVIEWS.md).
 - When a nudge shows its "Try" line, and the praise that's withheld afterward.
 - That a number keeps its puzzle: 16 are written out in src/book.tests, and test/puzzles.py has
   digests of the first 4,000 and of 1,000 very large ones.
-- That the inventor doesn't crash or run out of drafts, for those numbers and some random ones.
+- That inventing a commission doesn't crash or run out of drafts, for those numbers and some random
+  ones.
 - That a commission's five shades are different grays, with the darkest first.
 - Reading commands and moves.
 - All that's printed. test/screens.py plays 150 commissions at random, and compares the dishes, the
