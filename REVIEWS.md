@@ -51,3 +51,40 @@ over two seconds.
 - 100,000 pours on one line, then `undo, p b a` and `restart, w a`: about a second in all.
 - A dead end that gets no warning, which the owner has accepted: `g b 2, w b, p b a, d b 1, w b 2`
   in commission 1. A nudge there says what to undo.
+
+## 2027-01-07, a second review, at 06be0e1
+
+I found no new bug. The slow nudge above is still there, and the owner's question is still open.
+
+### More on the slow nudge
+These should also answer within two seconds. I found them by searching near the positions above.
+Times varied a lot between runs: the six-move position above took 15 s here, so these are more cases
+for a fix to be tried on, and don't show that the worst case is worse.
+
+| Commission | Moves before `nudge` | Time | Memory |
+|-|-|-|-|
+| 4315 | `g c 2, w c, paint c, w c 3, p c a 2, p c b, w b` | 17 to 26 s | 470 MB |
+| 3391 | `g c 2, w c, p c a, p c b, w c 3, p b c, w b, w b, d c 3, w c 2, p b a, d b, w b, p b c, p c b` | 11 s | 360 MB |
+
+A player who presses Ctrl-C during the wait ends the game, and loses the painting.
+
+I saw it only with three dishes, and away from the recipe. No nudge took over 0.6 s in these:
+- The clean dishes of commissions 1 to 159,488.
+- Every point in the recipes of commissions 1 to 37,051.
+- About 150,000 random openings of up to three moves, in commissions 1 to 1,410.
+- About 110,000 random positions with two dishes.
+
+### What I tried, and found right
+- 995 positions against a new solver that tries every short way, with the nudge asked twice. All
+  matched word for word, including the number to undo in the 748 that advise one. Of the 995, 575
+  follow 30 to 120 pours back and forth, some of which leave a dish within a billionth of a shade
+  that it doesn't match. Another 138 positions were too large for that solver.
+- 17,730 random sittings that mix nudges, hints, undos, restarts, joined lines, refused lines, `next`
+  and `play`, and finish paintings again and again. The "Try" line, the hint's length and its pointer
+  to `nudge`, the final count of moves and the pupil's praise were always as NOTES.md says.
+- None of the six hand-picked recipes can be beaten on moves with its own ink, by a search with no
+  limit on the moves between strokes.
+- At a real terminal: Ctrl-D on an empty line and after a move, Ctrl-C and an arrow key.
+- The game's output piped back in, output that's full or closed, a line of 200 MB, a byte order
+  mark, a no-break space, a NUL, and amounts of 2^63 - 1.
+- All 15 cases in examples.jsonl and ticket.jsonl.
