@@ -130,6 +130,7 @@ test "undo refuses too many moves, or anything but a count, and changes nothing"
   expect game.say("undo") == "There's no move to take back."
 }
 
+const unknown = "I don't know that command. Type help to see them all."
 const put_it_first = "Put undo or restart first on the line, as in: undo 2, water A"
 
 test "an undo or restart after a move is a misspelling, and changes nothing" {
@@ -141,7 +142,7 @@ test "an undo or restart after a move is a misspelling, and changes nothing" {
   before = copy game
   expect game.say("paint a, restart") == put_it_first
   expect game.say("paint a, u 2, w b") == put_it_first
-  expect game.say("w b, nudge") == "I don't know that command. Type help to see them all."
+  expect game.say("w b, nudge") == unknown
   expect game == before
 }
 
@@ -234,16 +235,18 @@ test "a refused move is judged from after the undo or restart, and its line cost
   expect game == before
 }
 
+fn not_taken_back(advice: Str) -> Text { "{advice}\nNothing was taken back." }
+
 test "a misspelled move after an undo or restart costs nothing" {
   var game = asked_once()
   before = copy game
   retreat = each("undo", "u 2", "restart")
   for rest in ["stir", "w a, nudge", "look", "quit", "play 2"] {
-    expect game.say("{retreat}, {rest}") == "I don't know that command. Type help to see them all."
+    expect game.say("{retreat}, {rest}") == not_taken_back(unknown)
   }
 
   for rest in ["undo", "restart, w a", "w a, u 2"] {
-    expect game.say("{retreat}, {rest}") == put_it_first
+    expect game.say("{retreat}, {rest}") == not_taken_back(put_it_first)
   }
 
   for rest in ["", " w a,"] {
@@ -251,6 +254,45 @@ test "a misspelled move after an undo or restart costs nothing" {
   }
 
   expect game == before
+}
+
+test "a typo after an undo or restart says that nothing was taken back" {
+  var game = Game(1)
+  _ = game.say("g a, w a, paint a")
+  expect game.say("restart, watr a") == not_taken_back(unknown)
+  expect game.say("restart, water Z") == not_taken_back("You can't water Z: there's no dish Z.")
+  expect game.say("undo 2, water")
+    == not_taken_back("Name a dish, and perhaps how many spoonfuls, as in: water A 2")
+  expect game.say("u, w a x")
+    == not_taken_back("An amount is a few whole spoonfuls, as in: water A 2")
+  expect game.say("undo 2, grind a 9")
+    == not_taken_back("You can't grind A 9: A has room for only 1 spoonful.")
+  expect game.say("undo 3").starts_with("You take back: grind A, water A, paint A\n")
+}
+
+test "so does any other misspelling there, and one after a restart when no move stands" {
+  var game = Game(1)
+  expect game.say("restart, watr a") == not_taken_back(unknown)
+  expect game.say("undo, watr a") == "There's no move to take back."
+
+  _ = game.say("g a, w a")
+  expect game.say("undo,")
+    == not_taken_back("Put a move on each side of a comma, as in: grind A, water A")
+  expect game.say("undo, w b, restart") == not_taken_back(put_it_first)
+  expect game.say("restart, hint") == not_taken_back(unknown)
+  expect game.say("undo, w a 9, pour a")
+    == not_taken_back("Name two dishes, and perhaps how many spoonfuls, as in: pour A B 2")
+  expect game.say("undo 2").starts_with("You take back: grind A, water A\n")
+}
+
+test "a typo gets just its advice unless it follows an undo or restart that could be done" {
+  var game = Game(1)
+  _ = game.say("g a")
+  for line in ["w a, watr a", "restrt, w a", "restart 2, w a"] { expect game.say(line) == unknown }
+  expect game.say("w a, undo") == put_it_first
+  expect game.say("undo 2, watr a") == "You haven't made that many moves."
+  expect game.say("undo two, watr a") == "Say how many moves to take back, as in: undo 2"
+  expect game.say("undo").starts_with("You take back: grind A\n")
 }
 
 test "hints give the order, and then one more shade each time, even after a restart" {
