@@ -80,6 +80,12 @@ pub fn Game.respond(edit self, line: Str) -> Reply {
   // Nothing is saved, so no other line may end the sitting.
   claim (result is :quit) == (notation.parse_command(line) is :quit)
 
+  // An undo or restart is never dropped in silence, whatever is wrong with the rest of its line.
+  claim if notation.parse_command(line) is :back_and_on(retreat, sequel)
+      and (old self).drops(retreat, sequel) {
+    result is :show(lines) and owns_up(lines)
+  }
+
   :show(match notation.parse_command(line) {
     :quit => return :quit
     :help => help
@@ -168,6 +174,10 @@ fn Game.start_again(edit self) {
 fn Game.go_back_and_on(edit self, retreat: Retreat, sequel: Sequel) -> List<Text> {
   claim succeeds == (sequel is :moves(moves) and (old self).goes_on_after(retreat, moves))
   claim if fails { identical(self, old self) }
+  claim if fails RefusedLine { explanation } and (old self).moves_kept(retreat) >= 0 {
+    owns_up(explanation)
+  }
+
   claim if succeeds and sequel is :moves(moves) {
     @has_moves(old self, (old @moves)[..(old self).moves_kept(retreat)] + moves)
   }
@@ -291,6 +301,13 @@ spec fn Game.goes_on_after(self, retreat: Retreat, moves: [Move]) -> Bool {
     and Studio(@commission.brief).after_all(@moves[..@moves_kept(retreat)]) is some(studio)
     and accepts(studio, moves)
 }
+
+// The undo or restart could be done alone, but isn't, because of what follows its comma.
+spec fn Game.drops(self, retreat: Retreat, sequel: Sequel) -> Bool {
+  @moves_kept(retreat) >= 0 and not (sequel is :moves(moves) and @goes_on_after(retreat, moves))
+}
+
+spec fn owns_up(reply: [Text]) -> Bool { reply.last() == "Nothing was taken back." }
 
 // The rules allow each move in turn, and none comes after the last stroke.
 spec fn accepts(start: Studio, moves: [Move]) -> Bool {

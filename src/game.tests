@@ -295,6 +295,29 @@ test "a typo gets just its advice unless it follows an undo or restart that coul
   expect game.say("undo").starts_with("You take back: grind A\n")
 }
 
+// Some of these are moves, and the rest are all the ways to get one wrong.
+const line_parts: List<Str> = [
+  "w a", "w b 2", "g a", "d a", "paint a", "w z", "watr a", "", "g", "w", "p a", "paint", "d",
+  "w 1", "w a 0", "hint", "quit", "undo", "u 2", "undo x", "restart",
+]
+
+test "I'm told just when an undo or restart that would work alone isn't done" (picks: [u8; 3]) {
+  var game = Game(1)
+  _ = game.say(each("look", "g a", "g a, w a, paint a"))
+  first = each("undo", "U 2", "undo 9", "undo two", "restart", "restart 2", "restrt", "w b")
+  parts = picks[..each(1..=3)].map(pick => line_parts[pick % line_parts.size])
+
+  var alone = copy game
+  reply_alone = alone.say(first)
+  works_alone = reply_alone.starts_with("You take back") or reply_alone.starts_with("Commission")
+
+  before = copy game
+  reply = game.say("{first}, {parts.join(", ")}")
+  is_done = reply.starts_with("You take back") or reply.starts_with("You start again.")
+  expect reply.ends_with("\nNothing was taken back.") == (works_alone and not is_done)
+  if works_alone and not is_done { expect game == before }
+}
+
 test "hints give the order, and then one more shade each time, even after a restart" {
   var game = Game(3)
   expect game.say("hint").count("...") == 5
