@@ -1,9 +1,7 @@
 # Notes
 
 ## Open questions about the spec
-- Should the undo or restart stand when a move after it is refused or misspelled, as in
-  `restart, water Z`? Doing it first, as if the moves were on the next line, would let a refused
-  line cost moves that can't be got back, against rule 5. So here the whole line changes nothing.
+None.
 
 ## Rules that must always hold
 1. All the pigment that I've ground is in the dishes, on the paper or in the waste jar.
@@ -12,8 +10,9 @@
 3. Mixtures blend completely: each spoonful that I take from a dish carries an equal share of its
    pigment, and nothing is ever rounded, however long I mix.
 4. No dish holds more than it has room for, and I can't grind more ink than I was given.
-5. A move or a line that's refused costs me nothing, and the table is always what my moves so far
-   would leave, after undo and restart too.
+5. A move or a line that's refused or misspelled costs me nothing. If that's why its undo or restart
+   wasn't done, I'm told so. The table is always what my moves so far would leave, after undo and
+   restart too.
 6. Every commission has a recipe that fits its dishes and its ink.
 7. I'm never told of a dead end while the painting can still be finished.
 8. A commission's number always gives the same puzzle, in later versions too.
@@ -37,8 +36,9 @@
   made from there, on a finished painting too. The reply is "You take back: ..." or "You start
   again.", a blank line, and the moves' reply. No other command joins with a comma.
 - If that undo can't be done, the reply is what it would say alone, whatever follows the comma.
-  Otherwise a misspelled move gets just its advice, and a refused one gets its refusal and then
-  "Nothing was taken back." In each case the line changes nothing.
+  Otherwise any misspelling after the comma gets its advice, or a refused move its refusal, and then
+  "Nothing was taken back.", even for a restart when no move stands. In each case the line changes
+  nothing. No other line's reply ends that way.
 - After a comma, anything that begins with the word `undo`, `u` or `restart` is a misspelled move.
   A line with several misspellings is told of the first.
 - A finished painting takes no more moves, though it can be undone or restarted.

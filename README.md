@@ -36,7 +36,7 @@ Type `grind a, water a`, and you'll see:
 
 With no number, a move takes one spoonful, but `discard` takes them all. Commas join moves, and
 an `undo` or `restart` may come before the first of them. If any part of a line is refused or
-misspelled, none of it is done, not even its undo or restart.
+misspelled, none of it is done, not even its undo or restart, and the reply says so.
 
 A nudge looks at every way to finish that has at most three other moves before each stroke, and at
 the rest of the recipe if your table matches some point in it. It chooses the least ink, and then
@@ -69,6 +69,8 @@ For each line that you type, once it has been read as a command (src/game.stet):
   takes back all of them.
 - A line such as `undo 2, water a` or `restart, grind b` goes back, and then makes its moves from
   there. If either part can't be done, nothing changes. The undo or restart isn't kept as a move.
+- If such a line's undo or restart could be done, but the rest is refused or misspelled, the reply
+  ends with "Nothing was taken back."
 - `nudge` and `hint` never change your dishes, ink, strokes or moves.
 - `next` and `play` begin that number's commission afresh, and only `quit` leaves the game.
 

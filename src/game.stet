@@ -191,15 +191,19 @@ fn Game.go_back_and_on(edit self, retreat: Retreat, sequel: Sequel) -> List<Text
     }
   }
 
-  reply = match sequel {
-    :moves(moves) => trial.make_moves(moves) catch refused {
-      fail RefusedLine { explanation: refused.explanation + ["Nothing was taken back."] }
-    }
-    :misspelled(misspelling) => fail RefusedLine { explanation: [misspelling.advice] }
+  reply = trial.go_on(sequel) catch refused {
+    fail RefusedLine { explanation: refused.explanation + ["Nothing was taken back."] }
   }
 
   self = trial
   [report, ""] + reply
+}
+
+fn Game.go_on(edit self, sequel: Sequel) -> List<Text> {
+  match sequel {
+    :moves(moves) => @make_moves(moves)
+    :misspelled(misspelling) => fail RefusedLine { explanation: [misspelling.advice] }
+  }
 }
 
 fn Game.nudge(edit self) -> List<Text> {
