@@ -1,15 +1,18 @@
 #!/usr/bin/env python3
 # Checks that a nudge takes under two seconds of the processor's time, which other scripts can't use up.
-import os, resource, subprocess
+import os, re, resource, subprocess
+
+LOST = "I see no short way from here. Type undo {}, and ask again."
+WASTEFUL = "Aim for the {}. You can finish in {} moves.\nTry: {}\nThat spends more ink than the recipe. To match it, type undo {}."
 
 
-def nudge(number, moves):
+def nudge(number, moves, times=1):
     before = resource.getrusage(resource.RUSAGE_CHILDREN)
     command = [os.environ["PROGRAM"], str(number)]
-    done = subprocess.run(command, input=f"{moves}\nnudge", capture_output=True, encoding="utf-8", timeout=120)
+    done = subprocess.run(command, input=moves + "\nnudge" * times, capture_output=True, encoding="utf-8", timeout=120)
     after = resource.getrusage(resource.RUSAGE_CHILDREN)
     assert done.returncode == 0, done.stderr
-    seconds = after.ru_utime + after.ru_stime - before.ru_utime - before.ru_stime
+    seconds = (after.ru_utime + after.ru_stime - before.ru_utime - before.ru_stime) / times
     assert seconds < 2, f"commission {number} took {seconds:.1f} s after {moves[:100]!r}"
     return done.stdout.strip().split("\n\n")[-1]
 
@@ -24,7 +27,21 @@ for number, moves, count in [
     (380, "w c 4, g b, g c, paint c, d c, w c 4, p b c, w b 3, p c a, p b c", 6),
     (4470, "w c, g c, paint c, g c 3, w b, p c b 2", 3),
 ]:
-    assert nudge(number, moves) == f"I see no short way from here. Type undo {count}, and ask again."
+    assert nudge(number, moves) == LOST.format(count)
+
+# A dish that's ready for a stroke leaves three moves to spare, so these have far more to try.
+in_3391 = "g c 2, w c, p c a, p c b, w c 3, p b c, w b, w b, d c 3, w c 2, p b a"
+for number, moves, reply in [
+    (4315, "grind C 2, water C, paint C, water C 3, pour C A 2, water C", LOST.format(3)),
+    (4315, "w b, g c 2, w c, paint c, w c 3, p c a 2, w c, p c b 2", LOST.format(4)),
+    (4315, "g c 2, w c, paint c, w c 3, p c a 2, p c b, w b", LOST.format(4)),
+    (3391, in_3391, WASTEFUL.format("hill 1/3", 17, "paint A", 11)),
+    (3391, f"{in_3391}, d b, w b, p b c, p c b", WASTEFUL.format("hill 1/3", 18, "discard C 1, paint A", 15)),
+    (3286, "w c 4, g c, paint c, g a, w c, w b 3, p b a, p a b, d c 1", WASTEFUL.format("cliff 1/3", 14, "discard C, pour B C 2, pour A B, paint B", 6)),
+    (41, "g c, w c 4, p c b 2, w c 2, w a, w b, d c 1, g c, d c 1, p b a", WASTEFUL.format("steam 2/15", 16, "paint B", 10)),
+]:
+    assert nudge(number, moves) == re.sub(r"\nTry: .*", "", reply), (number, moves)
+    assert nudge(number, moves, times=2) == reply, (number, moves)
 
 # Pouring back and forth 20,000 times makes strengths of thousands of digits.
 moves = "g a 2, w b 2, w c, " + ", ".join(["p a b, p b a"] * 10_000)
