@@ -1,6 +1,7 @@
 #!/usr/bin/env python3
 # Checks that a nudge takes under two seconds of the processor's time, which other scripts can't use up.
-import os, re, resource, subprocess
+import os, random, re, resource, subprocess
+from nudges import next_tables, open_commission
 
 LOST = "I see no short way from here. Type undo {}, and ask again."
 WASTEFUL = "Aim for the {}. You can finish in {} moves.\nTry: {}\nThat spends more ink than the recipe. To match it, type undo {}."
@@ -42,6 +43,36 @@ for number, moves, reply in [
 ]:
     assert nudge(number, moves) == re.sub(r"\nTry: .*", "", reply), (number, moves)
     assert nudge(number, moves, times=2) == reply, (number, moves)
+
+
+def promise(table):
+    """Ranks a table by how much it leaves to try: the strokes that are ready, and then the ink."""
+    return len(table.wanted & {strength for _, strength in table.dishes}), table.ink_left
+
+
+def drawn_moves(rng, start):
+    """Wanders toward a table with dishes ready for different strokes. Aimless moves seldom get there."""
+    best = (promise(start), [])
+    for _ in range(8):
+        table, made = start, []
+        for _ in range(20):
+            choices = [(move, after) for move, after in next_tables(table) if after.ink_left and "paint" not in move]
+            choices = [(move, after) for move, after in choices if "discard" not in move or rng.random() < 0.2] or choices
+            move, table = max(rng.sample(choices, min(6, len(choices))), key=lambda choice: promise(choice[1])[0])
+            made = made + [move]
+            best = max(best, (promise(table), made), key=lambda found: found[0])
+    return best
+
+
+drawn = 0
+with subprocess.Popen(["timeout", "600", os.environ["PROGRAM"]], stdin=subprocess.PIPE, stdout=subprocess.PIPE, encoding="utf-8") as game:
+    for number in range(1, 2001):
+        start = open_commission(game, number).start
+        if len(start.sizes) == 3:
+            (ready, _), moves = drawn_moves(random.Random(number), start)
+            assert nudge(number, ", ".join(moves)).startswith(("Aim for the ", "I see no short way"))
+            drawn += ready >= 2
+assert drawn >= 500, drawn
 
 # Pouring back and forth 20,000 times makes strengths of thousands of digits.
 moves = "g a 2, w b 2, w c, " + ", ".join(["p a b, p b a"] * 10_000)
