@@ -3,19 +3,16 @@ import ./fraction { Fraction }
 import ./notation
 import ./palette { Palette, Tone, full_darkness }
 import ./studio { Move, Studio }
+import ./tray { Tray, max_dishes }
 
 // A short way has at most this many other moves before each stroke.
 const max_other_moves = 3
 
 // No commission has more.
-const max_dishes = 3
 const max_strokes = 5
 
-// An empty dish has the tone of water.
-data Dish { spoons: u8, tone: Tone }
-
-// All of a studio that matters to the rest of the game. It's far cheaper to copy and compare.
-data Position { dishes: [Dish; max_dishes], is_painted: [Bool; max_strokes], ink_left: u8 }
+// All of a studio that matters to the rest of the game.
+data Position { tray: Tray, is_painted: [Bool; max_strokes] }
 
 // Some moves from the start. `opening` has a digit for each of them up to the first stroke, so the
 // lower of two openings is the shorter, or else the earlier in the alphabet.
@@ -85,13 +82,13 @@ fn Search.new(studio: Studio, ink: Int) -> Search {
   var tones = Palette(strengths + wanted, largest, max_other_moves * max_strokes)
 
   var start = Position {
-    dishes: [Dish { spoons: 0, tone: palette.water }; max_dishes],
+    tray: Tray { tones: [palette.water; max_dishes], spoons: [0; max_dishes], ink_left: u8(ink) },
     is_painted: [false; max_strokes],
-    ink_left: u8(ink),
   }
 
   for at, dish in studio.dishes {
-    start.dishes[at] = Dish { spoons: u8(dish.spoons), tone: tones.tone_of(strengths[at]) }
+    start.tray.tones[at] = tones.tone_of(strengths[at])
+    start.tray.spoons[at] = u8(dish.spoons)
   }
 
   for at, stroke in studio.strokes { start.is_painted[at] = stroke.is_painted }
@@ -147,7 +144,7 @@ fn Search.consider(edit self, path: Path) {
   ink_needed = @least_ink(position) else return
 
   score = (path.length, path.opening)
-  key = @with_twins_in_order(position)
+  key = Position { ..position, tray: position.tray.with_twins_in_order(@capacities) }
   edit records = @records.get_or_insert(key, [(u8.max_value(), 0); max_other_moves + 1])
   if records[path.since_stroke] <= score { return }
   for since_stroke in path.since_stroke..=max_other_moves {
@@ -155,7 +152,7 @@ fn Search.consider(edit self, path: Path) {
   }
 
   lead = Lead {
-    ink: @start.ink_left - position.ink_left + ink_needed,
+    ink: @start.tray.ink_left - position.tray.ink_left + ink_needed,
     length: path.length + @least_moves(position),
     opening: path.opening,
     path: u32(@paths.size),
@@ -163,20 +160,6 @@ fn Search.consider(edit self, path: Path) {
 
   @paths.push(path)
   @leads.push(lead, (a, b) => a.is_before(b))
-}
-
-// Swapping the contents of two dishes of the same size makes a position no easier and no harder.
-fn Search.with_twins_in_order(self, position: Position) -> Position {
-  var dishes = position.dishes
-  for at in 1..@capacities.size {
-    (left, right) = (dishes[at - 1], dishes[at])
-    if @capacities[at - 1] == @capacities[at]
-        and (right.tone, right.spoons) < (left.tone, left.spoons) {
-      dishes.swap(at - 1, at)
-    }
-  }
-
-  Position { ..position, dishes }
 }
 
 fn Search.moves_of(self, whole: Path) -> List<Move> {
@@ -189,60 +172,22 @@ fn Search.moves_of(self, whole: Path) -> List<Move> {
   moves.reversed()
 }
 
-// These are the studio's rules again, for a Position. Returns none if the move would be refused.
+// Returns none if the move would be refused.
 fn Search.after(edit self, take position: Position, move: Move) -> Position? {
-  match move {
-    :grind(dish, spoons) => {
-      if spoons > position.ink_left or spoons > @room(position, dish) { return none }
-      position.ink_left -= u8(spoons)
-      position.dishes[dish].fill(u8(spoons), palette.black, edit @palette)
-    }
-    :water(dish, spoons) => {
-      if spoons > @room(position, dish) { return none }
-      position.dishes[dish].fill(u8(spoons), palette.water, edit @palette)
-    }
-    :pour(from, to, spoons) => {
-      if spoons > position.dishes[from].spoons or spoons > @room(position, to) { return none }
-      position.dishes[to].fill(u8(spoons), position.dishes[from].tone, edit @palette)
-      position.dishes[from].draw(u8(spoons))
-    }
-    :paint(dish) => {
-      position.is_painted[try @stroke_for(position, dish)] = true
-      position.dishes[dish].draw(1)
-    }
-    :discard(dish, amount) => {
-      held = position.dishes[dish].spoons
-      if (amount else 1) > held { return none }
-      position.dishes[dish].draw(u8(amount else held))
-    }
-  }
-
+  if move is :paint(dish) { position.is_painted[try @stroke_for(position, dish)] = true }
+  position.tray = try position.tray.after(move, @capacities, edit @palette)
   position
-}
-
-fn Search.room(self, position: Position, dish: Size) -> Int {
-  @capacities[dish] - position.dishes[dish].spoons
-}
-
-fn Dish.fill(edit self, spoons: u8, tone: Tone, edit tones: Palette) {
-  @tone = tones.blend(@tone, @spoons, tone, spoons)
-  @spoons += spoons
-}
-
-fn Dish.draw(edit self, spoons: u8) {
-  @spoons -= spoons
-  if @spoons == 0 { @tone = palette.water }
 }
 
 fn Search.stroke_for(self, position: Position, dish: Size) -> Size? {
   for stroke, shade in @shades {
-    if shade == position.dishes[dish].tone and not position.is_painted[stroke] { return stroke }
+    if shade == position.tray.tones[dish] and not position.is_painted[stroke] { return stroke }
   }
 
   none
 }
 
-fn Position.holds(self, tone: Tone) -> Bool { @dishes.any(dish => dish.tone == tone) }
+fn Position.holds(self, tone: Tone) -> Bool { @tray.tones.has(tone) }
 
 // The rest of this file estimates what finishing takes. An estimate that's too low only costs time,
 // but one that's too high can lose the best way.
@@ -264,24 +209,22 @@ fn Search.may_paint_within(self, position: Position, moves: Int) -> Bool {
 fn Search.may_mix(self, position: Position, shade: Tone) -> Bool {
   wanted = @palette.darkness(shade)
   var excesses = [0; max_dishes]
-  for at, dish in position.dishes { excesses[at] = @palette.darkness(dish.tone) - wanted }
+  for at, tone in position.tray.tones { excesses[at] = @palette.darkness(tone) - wanted }
 
   for to, capacity in @capacities {
-    held = position.dishes[to].spoons
+    held = position.tray.spoons[to]
     if held == 0 { continue }
 
     for added in 1..=capacity - held {
       excess = excesses[to] * held
       if (excess - wanted * added).abs() <= capacity { return true }
-      if added <= position.ink_left
+      if added <= position.tray.ink_left
           and (excess + (full_darkness - wanted) * added).abs() <= capacity {
         return true
       }
 
-      for from, source in position.dishes {
-        if added <= source.spoons and (excess + excesses[from] * added).abs() <= capacity {
-          return true
-        }
+      for from, spoons in position.tray.spoons {
+        if added <= spoons and (excess + excesses[from] * added).abs() <= capacity { return true }
       }
     }
   }
@@ -303,19 +246,20 @@ fn Search.least_moves(self, position: Position) -> u8 {
 
 // Returns none if even all the ink that's left is too little.
 fn Search.least_ink(self, position: Position) -> u8? {
-  var dishes = position.dishes
-  dishes.sort_by(dish => -@palette.darkness(dish.tone))
+  tray = position.tray
+  var dishes = [0, 1, 2]
+  dishes.sort_by(dish => -@palette.darkness(tray.tones[dish]))
 
   // The darkest spoonfuls in the dishes, rounded up so that rounding never rules out a way.
   var spoonfuls = [0; max_strokes + 1], count = 0
   for dish in dishes {
-    for _ in 0..min(dish.spoons, spoonfuls.size - count) {
-      spoonfuls[count] = @palette.darkness(dish.tone) + 1
+    for _ in 0..min(tray.spoons[dish], spoonfuls.size - count) {
+      spoonfuls[count] = @palette.darkness(tray.tones[dish]) + 1
       count += 1
     }
   }
 
-  for ink in 0..=position.ink_left {
+  for ink in 0..=position.tray.ink_left {
     if @are_dark_enough(position, spoonfuls) and (ink > 0 or not @is_stuck_on_a_factor(position)) {
       return ink
     }
@@ -330,7 +274,7 @@ fn Search.least_ink(self, position: Position) -> u8? {
 // Without fresh ink, dishes of 7/8 and 7/12 only ever make sevens, and never a 1/6.
 fn Search.is_stuck_on_a_factor(self, position: Position) -> Bool {
   var common = u8.max_value()
-  for dish in position.dishes { common &= @palette.lasting_factors(dish.tone) }
+  for tone in position.tray.tones { common &= @palette.lasting_factors(tone) }
   for stroke, shade in @shades {
     if not position.is_painted[stroke] and (common & ~@palette.lasting_factors(shade)) != 0 {
       return true

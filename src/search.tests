@@ -52,11 +52,11 @@ test "a search's moves do just what the studio's do" (picks: List<u8>) {
     }
 
     (studio, position) = allowed[pick % allowed.size]
-    expect position.ink_left == studio.ink_left()
+    expect position.tray.ink_left == studio.ink_left()
     for at, stroke in studio.strokes { expect position.is_painted[at] == stroke.is_painted }
     for at, dish in studio.dishes {
       tone = search.palette.tone_of(studio.strength(dish) else Fraction.of(0))
-      expect position.dishes[at] == Dish { spoons: u8(dish.spoons), tone }
+      expect position.tray.tones[at] == tone and position.tray.spoons[at] == dish.spoons
     }
   }
 }
