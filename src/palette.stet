@@ -14,6 +14,11 @@ pub const full_darkness = 1 << 40
 // A commission's shades have no larger ones in their numerators.
 const small_primes = [2, 3, 5, 7, 11, 13, 17, 19]
 
+// Whatever numbers mixtures, and can tell what two of them make.
+pub trait Mixer {
+  blend(edit self, first: Tone, first_spoons: u8, second: Tone, second_spoons: u8) -> Tone
+}
+
 data Blend { first: Tone, first_spoons: u8, second: Tone, second_spoons: u8 }
 
 // As in the studio, pigment is counted in grains. These are so fine that they never need splitting.
@@ -54,23 +59,19 @@ pub fn Palette.tone_of(edit self, strength: Fraction) -> Tone {
   @tone_with(divide_exactly(@grains.key_at(black).mul(strength.numerator), strength.denominator))
 }
 
-pub fn Palette.blend(
-  edit self,
-  first: Tone,
-  first_spoons: u8,
-  second: Tone,
-  second_spoons: u8,
-) -> Tone {
-  if first_spoons == 0 or first == second { return second }
+pub Palette is Mixer {
+  fn blend(edit self, first: Tone, first_spoons: u8, second: Tone, second_spoons: u8) -> Tone {
+    if first_spoons == 0 or first == second { return second }
 
-  blend = Blend { first, first_spoons, second, second_spoons }
-  if @blends.get(blend) is some(known) { return known }
+    blend = Blend { first, first_spoons, second, second_spoons }
+    if @blends.get(blend) is some(known) { return known }
 
-  from_first = @grains.key_at(first).mul_int(first_spoons)
-  total = from_first.add(@grains.key_at(second).mul_int(second_spoons))
-  tone = @tone_with(divide_exactly(total, Integer.from_int(first_spoons + second_spoons)))
-  @blends[blend] = tone
-  tone
+    from_first = @grains.key_at(first).mul_int(first_spoons)
+    total = from_first.add(@grains.key_at(second).mul_int(second_spoons))
+    tone = @tone_with(divide_exactly(total, Integer.from_int(first_spoons + second_spoons)))
+    @blends[blend] = tone
+    tone
+  }
 }
 
 // A tone's strength as a share of `full_darkness`, rounded down. It's for bounds, and never decides

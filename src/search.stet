@@ -1,12 +1,9 @@
 // Finds the best short way to finish a painting, by an A* search.
 import ./fraction { Fraction }
-import ./notation
 import ./palette { Palette, Tone, full_darkness }
+import ./repertoire { every_move, max_other_moves }
 import ./studio { Move, Studio }
 import ./tray { Tray, max_dishes }
-
-// A short way has at most this many other moves before each stroke.
-const max_other_moves = 3
 
 // No commission has more.
 const max_strokes = 5
@@ -95,23 +92,6 @@ fn Search.new(studio: Studio, ink: Int) -> Search {
 
   shades = wanted.map(strength => tones.tone_of(strength))
   Search { start, capacities, shades, choices: every_move(capacities), palette: tones }
-}
-
-// Lists each move that these dishes could ever allow, in alphabetical order.
-fn every_move(capacities: [Int]) -> List<Move> {
-  var moves = List<Move>()
-  for dish, capacity in capacities {
-    moves.extend([:paint(dish), :discard(dish, none)])
-    for spoons in 1..=capacity {
-      moves.extend([:grind(dish, spoons), :water(dish, spoons)])
-      if spoons < capacity { moves.push(:discard(dish, spoons)) }
-      for to, room in capacities {
-        if to != dish and spoons <= room { moves.push(:pour(dish, to, spoons)) }
-      }
-    }
-  }
-
-  moves.sorted_by(move => notation.write_move(move))
 }
 
 // Considers each move that a short way could make after this path.

@@ -1,5 +1,6 @@
 import ./book
 import ./commission { replay }
+import ./notation
 
 fn studio_after(number: book.Number, made: Str) -> Studio {
   moves = if made.is_empty() { List<Move>() } else { notation.parse_moves(made) }

@@ -1,5 +1,5 @@
 // The dishes and the inkstick, in a form that's far cheaper to copy and compare than a studio.
-import ./palette { Palette, Tone, black, water }
+import ./palette { Mixer, Tone, black, water }
 import ./studio { Move }
 
 // No commission has more.
@@ -10,7 +10,7 @@ pub data Tray { tones: [Tone; max_dishes], spoons: [u8; max_dishes], ink_left: u
 
 // These are the studio's rules again. Returns none if the move would be refused, except that any
 // dish with a spoonful in it may paint, since a tray knows nothing of the shades.
-pub fn Tray.after(self, move: Move, capacities: [Int], edit mixer: Palette) -> Tray? {
+pub fn Tray.after(self, move: Move, capacities: [Int], edit mixer: any Mixer) -> Tray? {
   var next = self
   match move {
     :grind(dish, spoons) => {
@@ -42,7 +42,7 @@ pub fn Tray.after(self, move: Move, capacities: [Int], edit mixer: Palette) -> T
 
 fn Tray.room(self, dish: Size, capacities: [Int]) -> Int { capacities[dish] - @spoons[dish] }
 
-fn Tray.fill(edit self, dish: Size, spoons: u8, tone: Tone, edit mixer: Palette) {
+fn Tray.fill(edit self, dish: Size, spoons: u8, tone: Tone, edit mixer: any Mixer) {
   @tones[dish] = mixer.blend(@tones[dish], @spoons[dish], tone, spoons)
   @spoons[dish] += spoons
 }

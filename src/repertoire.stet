@@ -1,0 +1,126 @@
+// Lists all that can be done up to the next stroke. That depends only on how full the dishes are
+// and on the ink, so one list serves for whatever strengths they hold.
+import ./notation
+import ./palette { Mixer, Tone, black, full_darkness, water }
+import ./studio { Move }
+import ./tray { Tray, max_dishes }
+
+// A short way has at most this many other moves before each stroke.
+pub const max_other_moves = 3
+
+// Each blend divides by at most 5 spoonfuls, so a stage's blends all come out in whole shares.
+const all_shares = 216_000  // 60 * 60 * 60
+
+// A mixture, as its shares of black and of what each dish held as the stage began. The rest is
+// water.
+pub data Formula { of_black: i32, of_dish: [i32; max_dishes] }
+
+// Some other moves, and then a stroke.
+pub data Stage {
+  size: u8 = 0,
+  choices: [u8; max_other_moves + 1] = [0; max_other_moves + 1],  // positions in `every_move`
+  rank: u16 = 0,  // lower for the shorter of two stages, or else for the earlier in the alphabet
+  leaves: Tray,  // whose tones are positions in the repertoire's formulas
+}
+
+// `stages[n]` all paint with `formulas[n]`. Of stages that do just the same, only the first is
+// kept.
+pub type Repertoire { pub readonly formulas: List<Formula>, pub readonly stages: List<List<Stage>> }
+
+// Lists each move that these dishes could ever allow, in alphabetical order.
+pub fn every_move(capacities: [Int]) -> List<Move> {
+  var moves = List<Move>()
+  for dish, capacity in capacities {
+    moves.extend([:paint(dish), :discard(dish, none)])
+    for spoons in 1..=capacity {
+      moves.extend([:grind(dish, spoons), :water(dish, spoons)])
+      if spoons < capacity { moves.push(:discard(dish, spoons)) }
+      for to, room in capacities {
+        if to != dish and spoons <= room { moves.push(:pour(dish, to, spoons)) }
+      }
+    }
+  }
+
+  moves.sorted_by(move => notation.write_move(move))
+}
+
+// Makes the repertoire for any tray with this one's spoonfuls and ink.
+pub fn Repertoire.new(like: Tray, capacities: [Int], choices: [Move]) -> Repertoire {
+  var book = FormulaBook(), start = like
+  for dish, spoons in like.spoons {
+    start.tones[dish] = if spoons == 0 { water } else { book.all_from(dish) }
+  }
+
+  // Going breadth first, and through the choices in order, meets the stages in order of rank.
+  var begun: List<Stage> = [Stage { leaves: start }], seen = Set.of([start])
+  var stages = List<List<Stage>>(), outcomes = Set<(Tone, Tray)>(), at = 0
+  while at < begun.size {
+    so_far = begun[at]
+    at += 1
+    for choice, move in choices {
+      if so_far.size == max_other_moves and move is not :paint(_) { continue }
+
+      leaves = so_far.leaves.after(move, capacities, edit book) else continue
+      var stage = Stage { ..so_far, size: so_far.size + 1, leaves }
+      stage.choices[so_far.size] = u8(choice)
+      if move is :paint(dish) {
+        painted = so_far.leaves.tones[dish]
+        if not outcomes.add((painted, leaves)) { continue }
+
+        stages.grow_to(book.formulas.size, [])
+        stages[painted].push(Stage { ..stage, rank: u16(outcomes.size) })
+      } else if seen.add(leaves) {
+        begun.push(stage)
+      }
+    }
+  }
+
+  stages.grow_to(book.formulas.size, [])
+  Repertoire { formulas: book.formulas.into_list(), stages }
+}
+
+// The darkness that this makes of dishes with these darknesses. It's rounded down once more, so
+// it's the palette's darkness for that mixture, or else one less.
+pub fn Formula.darkness(self, of_dish: [Int; max_dishes]) -> Int {
+  var total = Int(@of_black) * full_darkness
+  for dish in 0..max_dishes { total += @of_dish[dish] * of_dish[dish] }
+  total / all_shares
+}
+
+// Numbers formulas as a palette numbers strengths, with water and black first.
+type FormulaBook { formulas: Set<Formula> }
+
+fn FormulaBook.new() -> FormulaBook {
+  clear = Formula { of_black: 0, of_dish: [0; max_dishes] }
+  FormulaBook { formulas: Set.of([clear, Formula { ..clear, of_black: all_shares }]) }
+}
+
+fn FormulaBook.all_from(edit self, dish: Size) -> Tone {
+  var formula = copy @formulas.key_at(water)
+  formula.of_dish[dish] = all_shares
+  @tone_of(formula)
+}
+
+fn FormulaBook.tone_of(edit self, formula: Formula) -> Tone {
+  if @formulas.position(formula) is some(known) { return Tone(known) }
+  @formulas.put(formula)
+  Tone(@formulas.size - 1)
+}
+
+FormulaBook is Mixer {
+  fn blend(edit self, first: Tone, first_spoons: u8, second: Tone, second_spoons: u8) -> Tone {
+    (a, b) = (@formulas.key_at(first), @formulas.key_at(second))
+    var blend = Formula { ..a, of_black: mean(a.of_black, first_spoons, b.of_black, second_spoons) }
+    for dish in 0..max_dishes {
+      blend.of_dish[dish] = mean(a.of_dish[dish], first_spoons, b.of_dish[dish], second_spoons)
+    }
+
+    @tone_of(blend)
+  }
+}
+
+fn mean(first: i32, first_spoons: u8, second: i32, second_spoons: u8) -> i32 {
+  (total, spoons) = (first * first_spoons + second * second_spoons, first_spoons + second_spoons)
+  if total % spoons != 0 { panic("no dish holds more than 5 spoonfuls") }
+  total / spoons
+}

@@ -1,0 +1,85 @@
+import ./fraction { Fraction }
+import ./palette { Palette }
+
+// No two formulas make the same of these, so only stages that do just the same end alike.
+const denominators = [1_000_003, 2_000_003, 3_000_017]
+
+// What a stage paints with, and what it leaves.
+data Outcome { painted: Tone, leaves: Tray }
+
+type Bench { capacities: List<Int>, choices: List<Move>, tones: Palette, start: Tray }
+
+fn Bench.new(capacities: [Int], picks: [u8; max_dishes], ink_left: u8) -> Bench {
+  strengths = denominators.map(bottom => Fraction.of(700_001, bottom))
+  var tones = Palette(strengths, 5, max_other_moves)
+  var start = Tray { tones: [water; max_dishes], spoons: [0; max_dishes], ink_left }
+  for dish, capacity in capacities {
+    start.spoons[dish] = u8(picks[dish] % (capacity + 1))
+    if start.spoons[dish] > 0 { start.tones[dish] = tones.tone_of(strengths[dish]) }
+  }
+
+  Bench { capacities, choices: every_move(capacities), tones, start }
+}
+
+// Tries every list of moves, shortest first, and keeps the first to have each outcome.
+fn Bench.plain_stages(edit self) -> Map<Outcome, List<u8>> {
+  var found = Map<Outcome, List<u8>>(), begun: List<(Tray, List<u8>)> = [(@start, [])]
+  for _ in 0..=max_other_moves {
+    for (tray, made) in replace(edit begun, []) {
+      for choice, move in @choices {
+        if made.size == max_other_moves and move is not :paint(_) { continue }
+
+        leaves = tray.after(move, @capacities, edit @tones) else continue
+        if move is :paint(dish) {
+          outcome = Outcome { painted: tray.tones[dish], leaves }
+          if not found.has(outcome) { found[outcome] = made + [u8(choice)] }
+        } else {
+          begun.push((leaves, made + [u8(choice)]))
+        }
+      }
+    }
+  }
+
+  found
+}
+
+fn Bench.outcome(edit self, stage: Stage) -> Outcome {
+  var outcome = Outcome { painted: water, leaves: @start }
+  for choice in stage.choices[..stage.size] {
+    move = @choices[choice]
+    if move is :paint(dish) { outcome.painted = outcome.leaves.tones[dish] }
+    outcome.leaves = outcome.leaves.after(move, @capacities, edit @tones) else panic("refused")
+  }
+
+  outcome
+}
+
+fn Bench.expect_darkness(self, formula: Formula, tone: Tone) {
+  var of_dish = [0; max_dishes]
+  for dish, held in @start.tones { of_dish[dish] = @tones.darkness(held) }
+  expect 0 <= @tones.darkness(tone) - formula.darkness(of_dish) <= 1
+}
+
+const dish_sets: List<List<Int>> = [[2, 3], [4, 5], [2, 3, 5], [3, 3, 4]]
+
+test "a repertoire has the best stage for every outcome, in order" (picks: [u8; 3], ink: u8) {
+  var bench = Bench(dish_sets[each(0..dish_sets.size)], picks, ink % 5)
+  repertoire = Repertoire(bench.start, bench.capacities, bench.choices)
+  listed = repertoire.stages.flat_map(stages => copy stages).sorted_by(stage => stage.rank)
+  expect listed.map(stage => copy stage.choices[..stage.size]) == bench.plain_stages().values()
+}
+
+test "a stage's formulas tell what its moves make" (picks: [u8; 3], ink: u8) {
+  var bench = Bench(dish_sets[each(0..dish_sets.size)], picks, ink % 5)
+  repertoire = Repertoire(bench.start, bench.capacities, bench.choices)
+  for at, formula in repertoire.formulas {
+    for stage in repertoire.stages[at] {
+      Outcome { painted, leaves } = bench.outcome(stage)
+      bench.expect_darkness(formula, painted)
+      expect stage.leaves.spoons == leaves.spoons and stage.leaves.ink_left == leaves.ink_left
+      for dish, tone in leaves.tones {
+        bench.expect_darkness(repertoire.formulas[stage.leaves.tones[dish]], tone)
+      }
+    }
+  }
+}
