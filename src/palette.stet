@@ -8,8 +8,12 @@ pub type Tone = u32
 pub const water: Tone = 0
 pub const black: Tone = 1
 
-// Black's darkness. Water's is 0.
-pub const full_darkness = 1 << 40
+// A strength, rounded to about seven places. It's for bounds, and never decides that two tones
+// match.
+pub type Darkness = F32
+
+// Rounding puts no darkness out by this much, even after a stage's blends or in a sum of a dozen.
+pub const rounding: Darkness = 0.00001
 
 // A commission's shades have no larger ones in their numerators.
 const small_primes = [2, 3, 5, 7, 11, 13, 17, 19]
@@ -24,7 +28,7 @@ data Blend { first: Tone, first_spoons: u8, second: Tone, second_spoons: u8 }
 // As in the studio, pigment is counted in grains. These are so fine that they never need splitting.
 pub type Palette {
   grains: Set<Integer>,  // in one spoonful of each tone
-  darknesses: List<Int>,
+  darknesses: List<Darkness>,
   factors: List<u8>,
   lasting_primes: List<Int>,
   blends: Map<Blend, Tone>,
@@ -45,7 +49,7 @@ pub fn Palette.new(strengths: [Fraction], capacity: Int, depth: Size) -> Palette
 
   var palette = Palette {
     grains: Set.of([Integer.from_int(0), grains_in_black]),
-    darknesses: [0, full_darkness],
+    darknesses: [0.0, 1.0],
     factors: [],
     lasting_primes: small_primes.filter(prime => prime > capacity),
     blends: Map(),
@@ -74,9 +78,7 @@ pub Palette is Mixer {
   }
 }
 
-// A tone's strength as a share of `full_darkness`, rounded down. It's for bounds, and never decides
-// whether two tones match.
-pub fn Palette.darkness(self, tone: Tone) -> Int { @darknesses[tone] }
+pub fn Palette.darkness(self, tone: Tone) -> Darkness { @darknesses[tone] }
 
 // Has a bit for each small prime that divides a tone's grains, and is larger than any dish. No
 // blend divides by such a prime, so if all that goes into a blend has its bit, so does the blend.
@@ -95,8 +97,11 @@ fn Palette.factors_of(self, grains: Integer) -> u8 {
 fn Palette.tone_with(edit self, take grains: Integer) -> Tone {
   if @grains.position(grains) is some(known) { return Tone(known) }
 
-  share = grains.mul_int(full_darkness).div_rem_floor(@grains.key_at(black))
-  @darknesses.push(share?.quotient.to_int() else panic("a strength is from 0 to 1"))
+  steps = 1 << 24
+  share = grains.mul_int(steps).div_rem_floor(@grains.key_at(black))
+  @darknesses.push(
+    F32(share?.quotient.to_int() else panic("a strength is from 0 to 1")) / F32(steps)
+  )
   @factors.push(@factors_of(grains))
   @grains.put(grains)
   Tone(@grains.size - 1)

@@ -14,7 +14,7 @@ test "a near match has its own tone, and can still blend into an exact one" {
   var palette = Palette([third.plus(speck), third.minus(speck)], 2, 1)
   (above, below) = (palette.tone_of(third.plus(speck)), palette.tone_of(third.minus(speck)))
   expect above != below and palette.darkness(above) == palette.darkness(below)
-  expect palette.darkness(above) == full_darkness / 3
+  expect (palette.darkness(above) - 1.0 / 3.0).abs() < 0.0000001
   expect palette.blend(above, 1, below, 1) == palette.tone_of(third)
 }
 

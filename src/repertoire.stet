@@ -1,7 +1,7 @@
 // Lists all that can be done up to the next stroke. That depends only on how full the dishes are
 // and on the ink, so one list serves for whatever strengths they hold.
 import ./notation
-import ./palette { Mixer, Tone, black, full_darkness, water }
+import ./palette { Darkness, Mixer, Tone, water }
 import ./studio { Move }
 import ./tray { Tray, max_dishes }
 
@@ -13,7 +13,7 @@ const all_shares = 216_000  // 60 * 60 * 60
 
 // A mixture, as its shares of black and of what each dish held as the stage began. The rest is
 // water.
-pub data Formula { of_black: i32, of_dish: [i32; max_dishes] }
+data Formula { of_black: i32, of_dish: [i32; max_dishes] }
 
 // Some other moves, and then a stroke.
 pub data Stage {
@@ -23,9 +23,12 @@ pub data Stage {
   leaves: Tray,  // whose tones are positions in the repertoire's formulas
 }
 
-// `stages[n]` all paint with `formulas[n]`. Of stages that do just the same, only the first is
-// kept.
-pub type Repertoire { pub readonly formulas: List<Formula>, pub readonly stages: List<List<Stage>> }
+// Each list has an item for each formula. Of stages that do just the same, only the first is kept.
+pub type Repertoire {
+  of_black: List<F32>,
+  of_dish: [List<F32>; max_dishes],
+  pub readonly stages: List<List<Stage>>,  // those that paint with that formula
+}
 
 // Lists each move that these dishes could ever allow, in alphabetical order.
 pub fn every_move(capacities: [Int]) -> List<Move> {
@@ -76,15 +79,26 @@ pub fn Repertoire.new(like: Tray, capacities: [Int], choices: [Move]) -> Reperto
   }
 
   stages.grow_to(book.formulas.size, [])
-  Repertoire { formulas: book.formulas.into_list(), stages }
+  Repertoire {
+    of_black: book.column(formula => formula.of_black),
+    of_dish: [
+      book.column(formula => formula.of_dish[0]),
+      book.column(formula => formula.of_dish[1]),
+      book.column(formula => formula.of_dish[2]),
+    ],
+    stages,
+  }
 }
 
-// The darkness that this makes of dishes with these darknesses. It's rounded down once more, so
-// it's the palette's darkness for that mixture, or else one less.
-pub fn Formula.darkness(self, of_dish: [Int; max_dishes]) -> Int {
-  var total = Int(@of_black) * full_darkness
-  for dish in 0..max_dishes { total += @of_dish[dish] * of_dish[dish] }
-  total / all_shares
+// What each formula makes of dishes with these darknesses.
+pub simd fn Repertoire.darknesses(self, held: [Darkness; max_dishes]) -> List<Darkness> {
+  var made = copy @of_black
+  for dish in 0..max_dishes {
+    shares = @of_dish[dish][..made.size]
+    for at in 0..made.size { made[at] += shares[at] * held[dish] }
+  }
+
+  made
 }
 
 // Numbers formulas as a palette numbers strengths, with water and black first.
@@ -99,6 +113,10 @@ fn FormulaBook.all_from(edit self, dish: Size) -> Tone {
   var formula = copy @formulas.key_at(water)
   formula.of_dish[dish] = all_shares
   @tone_of(formula)
+}
+
+fn FormulaBook.column(self, shares: fn(Formula) -> i32) -> List<F32> {
+  @formulas.map(formula => F32(shares(formula)) / F32(all_shares))
 }
 
 fn FormulaBook.tone_of(edit self, formula: Formula) -> Tone {

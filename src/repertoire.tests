@@ -54,10 +54,9 @@ fn Bench.outcome(edit self, stage: Stage) -> Outcome {
   outcome
 }
 
-fn Bench.expect_darkness(self, formula: Formula, tone: Tone) {
-  var of_dish = [0; max_dishes]
-  for dish, held in @start.tones { of_dish[dish] = @tones.darkness(held) }
-  expect 0 <= @tones.darkness(tone) - formula.darkness(of_dish) <= 1
+// The estimates add up a dozen of these, so each has to be well within `rounding`.
+fn Bench.expect_darkness(self, darkness: Darkness, tone: Tone) {
+  expect (@tones.darkness(tone) - darkness).abs() < palette.rounding / 30.0
 }
 
 const dish_sets: List<List<Int>> = [[2, 3], [4, 5], [2, 3, 5], [3, 3, 4]]
@@ -72,14 +71,16 @@ test "a repertoire has the best stage for every outcome, in order" (picks: [u8; 
 test "a stage's formulas tell what its moves make" (picks: [u8; 3], ink: u8) {
   var bench = Bench(dish_sets[each(0..dish_sets.size)], picks, ink % 5)
   repertoire = Repertoire(bench.start, bench.capacities, bench.choices)
-  for at, formula in repertoire.formulas {
-    for stage in repertoire.stages[at] {
+  var held = [Darkness(0); max_dishes]
+  for dish, tone in bench.start.tones { held[dish] = bench.tones.darkness(tone) }
+
+  made = repertoire.darknesses(held)
+  for at, stages in repertoire.stages {
+    for stage in stages {
       Outcome { painted, leaves } = bench.outcome(stage)
-      bench.expect_darkness(formula, painted)
+      bench.expect_darkness(made[at], painted)
       expect stage.leaves.spoons == leaves.spoons and stage.leaves.ink_left == leaves.ink_left
-      for dish, tone in leaves.tones {
-        bench.expect_darkness(repertoire.formulas[stage.leaves.tones[dish]], tone)
-      }
+      for dish, tone in leaves.tones { bench.expect_darkness(made[stage.leaves.tones[dish]], tone) }
     }
   }
 }

@@ -1,45 +1,64 @@
-// Finds the best short way to finish a painting, by an A* search.
+// Finds the best short way to finish a painting, by an A* search that goes a stroke at a time.
+// There can be millions of stages to try, so each is sketched first, in rounded darknesses, and
+// only the few that look promising are worked out exactly.
 import ./fraction { Fraction }
-import ./palette { Palette, Tone, full_darkness }
-import ./repertoire { every_move, max_other_moves }
+import ./palette { Darkness, Palette, Tone, rounding }
+import ./repertoire { Repertoire, Stage, every_move, max_other_moves }
 import ./studio { Move, Studio }
 import ./tray { Tray, max_dishes }
 
 // No commission has more.
 const max_strokes = 5
 
-// All of a studio that matters to the rest of the game.
-data Position { tray: Tray, is_painted: [Bool; max_strokes] }
+// A bit for each stroke.
+type Strokes = u8
 
-// Some moves from the start. `opening` has a digit for each of them up to the first stroke, so the
-// lower of two openings is the shorter, or else the earlier in the alphabet.
+fn only(stroke: Size) -> Strokes { u8(1 << stroke) }
+
+// All of a studio that matters to the rest of the game.
+data Position { tray: Tray, unpainted: Strokes }
+
+// A mixture's darkness, and the shades that it may match.
+data Glimpse { darkness: Darkness, near: Strokes }
+
+// What can be told of a position without exact tones. `unmixed` has the unpainted shades that no
+// dish can be holding.
+data Sketch {
+  darknesses: [Darkness; max_dishes],
+  spoons: [u8; max_dishes],
+  ink_left: u8,
+  unpainted: Strokes,
+  unmixed: Strokes,
+}
+
+// Some stages from the start.
 data Path {
   position: Position,
   length: u8 = 0,
-  opening: u32 = 0,
-  since_stroke: u8 = 0,
-  last: (u32, u8)? = none,  // the path that it adds to, and the choice that it adds
+  opening: u16 = 0,            // the first stage's rank
+  last: (u32, Stage)? = none,  // the path that it adds to, and the stage that it adds
 }
 
-// No way that begins with this path can do better on ink, then length, and then opening.
-data Lead { ink: u8, length: u8, opening: u32, path: u32 }
+// The stages after this path whose estimate of a way's length is at most `tried` have been seen to.
+// No way that begins with another can do better on length, and then on opening.
+data Lead { length: u8, opening: u16, path: u32, tried: u8 = 0 }
 
 // Among equals, the newest lead is likely to be nearest to the end.
 fn Lead.is_before(self, other: Lead) -> Bool {
-  (@ink, @length, @opening, other.path) < (other.ink, other.length, other.opening, @path)
+  (@length, @opening, other.path) < (other.length, other.opening, @path)
 }
 
 type Search {
   start: Position,
   capacities: List<Int>,
-  shades: List<Tone>,
+  shades: [Tone; max_strokes],
+  shade_darknesses: [Darkness; max_strokes],
   choices: List<Move>,
   palette: Palette,
+  repertoires: Map<([u8; max_dishes], u8), Frozen<Repertoire>> = Map(),  // by spoonfuls and ink
   paths: List<Path> = [],
   leads: Heap<Lead> = Heap(),
-  // The best length and opening that reach a position with at most 0, 1, 2 or 3 moves since a
-  // stroke.
-  records: Map<Position, [(u8, u32); max_other_moves + 1]> = Map(),
+  records: Map<Position, (u8, u16)> = Map(),  // the best length and opening that reach each
 }
 
 // Returns the best short way that grinds no more than `ink`, or none if there isn't one. The best
@@ -50,234 +69,252 @@ pub fn best_short_way(studio: Studio, ink: Int) -> List<Move>? {
   require studio.dishes.size <= max_dishes and studio.strokes.size == max_strokes
   require has_darkest_first(studio)
 
-  var search = Search(studio, ink)
-  search.consider(Path { position: search.start })
-  while search.leads.pop((a, b) => a.is_before(b)) is some(lead) {
-    path = search.paths[lead.path]
-    if path.position.is_painted.all(is_painted => is_painted) { return search.moves_of(path) }
-    search.extend(lead.path)
+  // The less ink there is, the more the estimates rule out.
+  var search = Search(studio)
+  for allowed in 0..=ink {
+    if search.shortest_way(u8(allowed)) is some(way) { return way }
   }
 
   none
 }
 
-// The estimates count on shades that are all different, paler than black and in this order.
+// The estimates count on shades that are paler than black, in this order, and far enough apart that
+// no darkness is near two of them.
 fn has_darkest_first(studio: Studio) -> Bool {
   strengths = [Fraction.of(1)] + studio.strokes.map(stroke => stroke.shade.strength())
   for at in 1..strengths.size {
-    if not strengths[at].is_below(strengths[at - 1]) { return false }
+    if not strengths[at].plus(Fraction.of(1, 1000)).is_below(strengths[at - 1]) { return false }
   }
 
   true
 }
 
-fn Search.new(studio: Studio, ink: Int) -> Search {
+fn Search.new(studio: Studio) -> Search {
   capacities: List<Int> = studio.dishes.map(dish => dish.capacity)
   strengths = studio.dishes.map(dish => studio.strength(dish) else Fraction.of(0))
   wanted = studio.strokes.map(stroke => stroke.shade.strength())
   largest = capacities.max() else panic("there's always a dish")
   var tones = Palette(strengths + wanted, largest, max_other_moves * max_strokes)
 
-  var start = Position {
-    tray: Tray { tones: [palette.water; max_dishes], spoons: [0; max_dishes], ink_left: u8(ink) },
-    is_painted: [false; max_strokes],
+  var tray = Tray {
+    tones: [palette.water; max_dishes],
+    spoons: [0; max_dishes],
+    ink_left: u8(studio.ink_left()),
   }
 
   for at, dish in studio.dishes {
-    start.tray.tones[at] = tones.tone_of(strengths[at])
-    start.tray.spoons[at] = u8(dish.spoons)
+    tray.tones[at] = tones.tone_of(strengths[at])
+    tray.spoons[at] = u8(dish.spoons)
   }
 
-  for at, stroke in studio.strokes { start.is_painted[at] = stroke.is_painted }
+  var shades = [palette.water; max_strokes], shade_darknesses = [Darkness(0); max_strokes]
+  var unpainted: Strokes = 0
+  for at, stroke in studio.strokes {
+    shades[at] = tones.tone_of(wanted[at])
+    shade_darknesses[at] = tones.darkness(shades[at])
+    if not stroke.is_painted { unpainted |= only(at) }
+  }
 
-  shades = wanted.map(strength => tones.tone_of(strength))
-  Search { start, capacities, shades, choices: every_move(capacities), palette: tones }
+  Search {
+    start: Position { tray, unpainted },
+    capacities,
+    shades,
+    shade_darknesses,
+    choices: every_move(capacities),
+    palette: tones,
+  }
 }
 
-// Considers each move that a short way could make after this path.
-fn Search.extend(edit self, at: u32) {
-  path = @paths[at]
-  is_opening = path.length == path.since_stroke
-  for choice in 0..@choices.size {
-    move = @choices[choice]
-    if path.since_stroke == max_other_moves and move is not :paint(_) { continue }
+// Returns the way with the fewest moves and then the best opening, of those within this much ink.
+fn Search.shortest_way(edit self, ink: u8) -> List<Move>? {
+  @start.tray.ink_left = ink
+  @paths.clear()
+  @records.clear()
+  @leads.clear()
 
-    position = @after(path.position, move) else continue
-    @consider(Path {
-      position,
-      length: path.length + 1,
-      opening: if is_opening {
-        u32(path.opening * @choices.size + choice + 1)
-      } else {
-        path.opening
-      },
-      since_stroke: if move is :paint(_) { 0 } else { path.since_stroke + 1 },
-      last: (at, u8(choice)),
-    })
+  sketch = @sketch(@start)
+  if sketch.has_ink_for(@shade_darknesses) {
+    @keep(Path { position: @start }, sketch.least_moves())
   }
+
+  while @leads.pop((a, b) => a.is_before(b)) is some(lead) {
+    path = @paths[lead.path]
+    if path.position.unpainted == 0 { return @moves_of(path) }
+    @follow(lead)
+  }
+
+  none
+}
+
+// Tries the stages that might make a way of the lead's length. The rest wait for a later lead,
+// since a way is often found before their turn.
+fn Search.follow(edit self, lead: Lead) {
+  path = @paths[lead.path]
+  repertoire = @repertoire_for(path.position.tray)
+  held = @darknesses(path.position.tray)
+  glimpses = repertoire.darknesses(held).map(darkness => @glimpse(darkness))
+
+  var next_length = u8.max_value()
+  for at, paint in glimpses {
+    if (paint.near & path.position.unpainted) == 0 { continue }
+
+    for stage in repertoire.stages[at] {
+      sketch = Sketch(stage.leaves, path.position.unpainted & ~paint.near, tone => glimpses[tone])
+      length = path.length + stage.size + sketch.least_moves()
+      if length > lead.length {
+        next_length = min(next_length, length)
+      } else if length > lead.tried and sketch.has_ink_for(@shade_darknesses) {
+        // After a near match, the formula's other stages would be no better.
+        position = @after_stage(path.position, stage) else break
+        opening = if path.last is none { stage.rank } else { path.opening }
+        @keep(
+          Path { position, length: path.length + stage.size, opening, last: (lead.path, stage) },
+          length,
+        )
+      }
+    }
+  }
+
+  if next_length < u8.max_value() {
+    @leads.push(Lead { ..lead, length: next_length, tried: lead.length }, (a, b) => a.is_before(b))
+  }
+}
+
+fn Search.repertoire_for(edit self, tray: Tray) -> Frozen<Repertoire> {
+  @repertoires.get_or_insert_by(
+    (tray.spoons, tray.ink_left),
+    () => Frozen.of(Repertoire(tray, @capacities, @choices)),
+  )
 }
 
 // Keeps a path as a lead, unless it can't be finished or another gets there at least as well.
-fn Search.consider(edit self, path: Path) {
+fn Search.keep(edit self, path: Path, least_length: u8) {
   position = path.position
-  if not @may_paint_within(position, max_other_moves - path.since_stroke) { return }
-  ink_needed = @least_ink(position) else return
+  if @is_stuck_on_a_factor(position) { return }
 
   score = (path.length, path.opening)
   key = Position { ..position, tray: position.tray.with_twins_in_order(@capacities) }
-  edit records = @records.get_or_insert(key, [(u8.max_value(), 0); max_other_moves + 1])
-  if records[path.since_stroke] <= score { return }
-  for since_stroke in path.since_stroke..=max_other_moves {
-    if score < records[since_stroke] { records[since_stroke] = score }
-  }
+  edit record = @records.get_or_insert(key, (u8.max_value(), 0))
+  if record <= score { return }
+  record = score
 
-  lead = Lead {
-    ink: @start.tray.ink_left - position.tray.ink_left + ink_needed,
-    length: path.length + @least_moves(position),
-    opening: path.opening,
-    path: u32(@paths.size),
-  }
-
+  lead = Lead { length: least_length, opening: path.opening, path: u32(@paths.size) }
   @paths.push(path)
   @leads.push(lead, (a, b) => a.is_before(b))
 }
 
 fn Search.moves_of(self, whole: Path) -> List<Move> {
   var moves = List<Move>(), path = whole
-  while path.last is some((earlier, choice)) {
-    moves.push(@choices[choice])
+  while path.last is some((earlier, stage)) {
+    for choice in reverse stage.choices[..stage.size] { moves.push(@choices[choice]) }
     path = @paths[earlier]
   }
 
   moves.reversed()
 }
 
+// Returns none if the stroke would be only a near match.
+fn Search.after_stage(edit self, take position: Position, stage: Stage) -> Position? {
+  for choice in stage.choices[..stage.size] { position = try @after(position, @choices[choice]) }
+  position
+}
+
 // Returns none if the move would be refused.
 fn Search.after(edit self, take position: Position, move: Move) -> Position? {
-  if move is :paint(dish) { position.is_painted[try @stroke_for(position, dish)] = true }
+  if move is :paint(dish) {
+    stroke = only(try @shades.find(position.tray.tones[dish]))
+    if (position.unpainted & stroke) == 0 { return none }
+    position.unpainted &= ~stroke
+  }
+
   position.tray = try position.tray.after(move, @capacities, edit @palette)
   position
 }
 
-fn Search.stroke_for(self, position: Position, dish: Size) -> Size? {
-  for stroke, shade in @shades {
-    if shade == position.tray.tones[dish] and not position.is_painted[stroke] { return stroke }
-  }
-
-  none
+fn Search.darknesses(self, tray: Tray) -> [Darkness; max_dishes] {
+  var found = [Darkness(0); max_dishes]
+  for dish, tone in tray.tones { found[dish] = @palette.darkness(tone) }
+  found
 }
 
-fn Position.holds(self, tone: Tone) -> Bool { @tray.tones.has(tone) }
+fn Search.glimpse(self, darkness: Darkness) -> Glimpse {
+  var near: Strokes = 0
+  for stroke, shade in @shade_darknesses {
+    if (shade - darkness).abs() <= rounding { near |= only(stroke) }
+  }
+
+  Glimpse { darkness, near }
+}
+
+fn Search.sketch(self, position: Position) -> Sketch {
+  Sketch(position.tray, position.unpainted, tone => @glimpse(@palette.darkness(tone)))
+}
+
+fn Sketch.new(tray: Tray, unpainted: Strokes, glimpse_of: fn(Tone) -> Glimpse) -> Sketch {
+  var darknesses = [Darkness(0); max_dishes], unmixed = unpainted
+  for dish, tone in tray.tones {
+    glimpse = glimpse_of(tone)
+    darknesses[dish] = glimpse.darkness
+    unmixed &= ~glimpse.near
+  }
+
+  Sketch { darknesses, spoons: tray.spoons, ink_left: tray.ink_left, unpainted, unmixed }
+}
 
 // The rest of this file estimates what finishing takes. An estimate that's too low only costs time,
 // but one that's too high can lose the best way.
 
-// Returns false only if no stroke can follow this many other moves. Most paths end here.
-fn Search.may_paint_within(self, position: Position, moves: Int) -> Bool {
-  if moves > 1 { return true }
-
-  for stroke, shade in @shades {
-    if position.is_painted[stroke] { continue }
-    if position.holds(shade) or (moves == 1 and @may_mix(position, shade)) { return true }
-  }
-
-  false
-}
-
-// Returns false only if no one move makes this shade. A blend has it if the spoonfuls' excesses
-// over it cancel out, and rounding can put each spoonful's off by one.
-fn Search.may_mix(self, position: Position, shade: Tone) -> Bool {
-  wanted = @palette.darkness(shade)
-  var excesses = [0; max_dishes]
-  for at, tone in position.tray.tones { excesses[at] = @palette.darkness(tone) - wanted }
-
-  for to, capacity in @capacities {
-    held = position.tray.spoons[to]
-    if held == 0 { continue }
-
-    for added in 1..=capacity - held {
-      excess = excesses[to] * held
-      if (excess - wanted * added).abs() <= capacity { return true }
-      if added <= position.tray.ink_left
-          and (excess + (full_darkness - wanted) * added).abs() <= capacity {
-        return true
-      }
-
-      for from, spoons in position.tray.spoons {
-        if added <= spoons and (excess + excesses[from] * added).abs() <= capacity { return true }
-      }
-    }
-  }
-
-  false
-}
-
 // Each stroke takes a move, and one more if its shade has yet to be mixed.
-fn Search.least_moves(self, position: Position) -> u8 {
-  var moves: u8 = 0
-  for stroke, shade in @shades {
-    if not position.is_painted[stroke] {
-      moves += if position.holds(shade) { 1 } else { 2 }
-    }
-  }
-
-  moves
-}
-
-// Returns none if even all the ink that's left is too little.
-fn Search.least_ink(self, position: Position) -> u8? {
-  tray = position.tray
-  var dishes = [0, 1, 2]
-  dishes.sort_by(dish => -@palette.darkness(tray.tones[dish]))
-
-  // The darkest spoonfuls in the dishes, rounded up so that rounding never rules out a way.
-  var spoonfuls = [0; max_strokes + 1], count = 0
-  for dish in dishes {
-    for _ in 0..min(tray.spoons[dish], spoonfuls.size - count) {
-      spoonfuls[count] = @palette.darkness(tray.tones[dish]) + 1
-      count += 1
-    }
-  }
-
-  for ink in 0..=position.tray.ink_left {
-    if @are_dark_enough(position, spoonfuls) and (ink > 0 or not @is_stuck_on_a_factor(position)) {
-      return ink
-    }
-
-    for at in reverse 1..spoonfuls.size { spoonfuls[at] = spoonfuls[at - 1] }
-    spoonfuls[0] = full_darkness
-  }
-
-  none
-}
-
-// Without fresh ink, dishes of 7/8 and 7/12 only ever make sevens, and never a 1/6.
-fn Search.is_stuck_on_a_factor(self, position: Position) -> Bool {
-  var common = u8.max_value()
-  for tone in position.tray.tones { common &= @palette.lasting_factors(tone) }
-  for stroke, shade in @shades {
-    if not position.is_painted[stroke] and (common & ~@palette.lasting_factors(shade)) != 0 {
-      return true
-    }
-  }
-
-  false
-}
+fn Sketch.least_moves(self) -> u8 { u8(@unpainted.count_ones() + @unmixed.count_ones()) }
 
 // Blending never adds to the pigment in the darkest n spoonfuls, so those have to cover the darkest
 // n unpainted shades. And a blend makes at least two spoonfuls, so if one of those shades has yet
 // to be mixed, the last to be mixed leaves one over, which is no paler than the nth.
-fn Search.are_dark_enough(self, position: Position, spoonfuls: [Int; max_strokes + 1]) -> Bool {
-  var surplus = 0, count = 0, must_mix = false
-  for stroke, shade in @shades {
-    if position.is_painted[stroke] { continue }
+fn Sketch.has_ink_for(self, shades: [Darkness; max_strokes]) -> Bool {
+  spoonfuls = @darkest_spoonfuls()
+  var surplus = rounding, count = 0, must_mix = false
+  for stroke, shade in shades {
+    if (@unpainted & only(stroke)) == 0 { continue }
 
-    darkness = @palette.darkness(shade)
-    surplus += spoonfuls[count] - darkness
+    surplus += spoonfuls[count] - shade
     count += 1
-    if not position.holds(shade) { must_mix = true }
-    if surplus < 0 or (must_mix and surplus + spoonfuls[count] < darkness) { return false }
+    if (@unmixed & only(stroke)) != 0 { must_mix = true }
+    if surplus < 0.0 or (must_mix and surplus + spoonfuls[count] < shade) { return false }
   }
 
   true
+}
+
+fn Sketch.darkest_spoonfuls(self) -> [Darkness; max_strokes + 1] {
+  var dishes = [0, 1, 2]
+  dishes.sort_by(dish => -@darknesses[dish])
+
+  var spoonfuls = [Darkness(0); max_strokes + 1], count = 0
+  for _ in 0..@ink_left {
+    spoonfuls[count] = 1.0
+    count += 1
+  }
+
+  for dish in dishes {
+    for _ in 0..min(@spoons[dish], spoonfuls.size - count) {
+      spoonfuls[count] = @darknesses[dish]
+      count += 1
+    }
+  }
+
+  spoonfuls
+}
+
+// Without fresh ink, dishes of 7/8 and 7/12 only ever make sevens, and never a 1/6.
+fn Search.is_stuck_on_a_factor(self, position: Position) -> Bool {
+  if position.tray.ink_left > 0 { return false }
+
+  var common = u8.max_value()
+  for tone in position.tray.tones { common &= @palette.lasting_factors(tone) }
+  for stroke, shade in @shades {
+    is_wanted = (position.unpainted & only(stroke)) != 0
+    if is_wanted and (common & ~@palette.lasting_factors(shade)) != 0 { return true }
+  }
+
+  false
 }

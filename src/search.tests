@@ -1,6 +1,8 @@
+import random { Rng }
 import ./book
-import ./commission { replay }
+import ./commission { ink_spent, replay }
 import ./notation
+import ./studio { Brief, Shade, Spoons }
 
 fn studio_after(number: book.Number, made: Str) -> Studio {
   moves = if made.is_empty() { List<Move>() } else { notation.parse_moves(made) }
@@ -42,7 +44,7 @@ test "there may be no short way, with pigment enough and ink to grind" {
 }
 
 test "a search's moves do just what the studio's do" (picks: List<u8>) {
-  var studio = studio_after(5, ""), search = Search(studio, studio.ink_left())
+  var studio = studio_after(5, ""), search = Search(studio)
   var position = search.start
   for pick in picks.first_items(max_other_moves * max_strokes) {
     var allowed = List<(Studio, Position)>()
@@ -54,7 +56,10 @@ test "a search's moves do just what the studio's do" (picks: List<u8>) {
 
     (studio, position) = allowed[pick % allowed.size]
     expect position.tray.ink_left == studio.ink_left()
-    for at, stroke in studio.strokes { expect position.is_painted[at] == stroke.is_painted }
+    for at, stroke in studio.strokes {
+      expect ((position.unpainted & only(at)) == 0) == stroke.is_painted
+    }
+
     for at, dish in studio.dishes {
       tone = search.palette.tone_of(studio.strength(dish) else Fraction.of(0))
       expect position.tray.tones[at] == tone and position.tray.spoons[at] == dish.spoons
@@ -62,11 +67,21 @@ test "a search's moves do just what the studio's do" (picks: List<u8>) {
   }
 }
 
-fn least_ink_after(number: book.Number, made: Str) -> u8? {
-  studio = studio_after(number, made)
-  search = Search(studio, studio.ink_left())
-  search.least_ink(search.start)
+// The least ink that the estimates don't rule out.
+fn least_ink(studio: Studio) -> Int? {
+  var search = Search(studio)
+  for ink in 0..=studio.ink_left() {
+    search.start.tray.ink_left = u8(ink)
+    if search.sketch(search.start).has_ink_for(search.shade_darknesses)
+        and not search.is_stuck_on_a_factor(search.start) {
+      return ink
+    }
+  }
+
+  none
 }
+
+fn least_ink_after(number: book.Number, made: Str) -> Int? { least_ink(studio_after(number, made)) }
 
 test "the estimate of ink sees more than the total pigment" {
   // There's pigment enough for the rest, but nothing dark enough for the pine 1/2.
@@ -81,22 +96,72 @@ test "no estimate is above what the rest of a recipe takes" {
   commission = book.commission(each(1..=60))
   for made in 0..=commission.recipe.size {
     studio = replay(commission.brief, commission.recipe[..made])
-    search = Search(studio, studio.ink_left())
-    expect search.least_ink(search.start) == u8(studio.ink_left() - 1)
-    expect search.least_moves(search.start) <= commission.recipe.size - made
+    search = Search(studio)
+    expect least_ink(studio) == studio.ink_left() - 1
+    expect search.sketch(search.start).least_moves() <= commission.recipe.size - made
   }
 }
 
-test "a path is given up one move before a stroke only if no move makes a shade" (picks: List<u8>) {
-  var search = Search(studio_after(5, ""), 3), position = search.start
-  for pick in picks.first_items(max_other_moves * max_strokes - 1) {
-    nexts = (copy search.choices).filter_map(move => search.after(position, move))
-    if nexts.any(next => search.may_paint_within(next, 0)) {
-      expect search.may_paint_within(position, 1)
-    }
+// Mixes at random, and orders whichever shades turn up. Unlike the inventor it makes every kind of
+// move, and never more than a short way may.
+fn draw_short_way(edit rng: Rng) -> (Brief, List<Move>) {
+  dish_sets: List<List<Spoons>> = [[2, 3], [3, 5], [4, 5], [2, 3, 4], [2, 3, 5], [3, 3, 4]]
+  capacities = dish_sets[rng.below(dish_sets.size)]
+  choices = every_move(capacities.map(capacity => Int(capacity)))
+  loop {
+    var studio = Studio(Brief { capacities, shades: [], ink: 4 })
+    var shades = List<Shade>(), way = List<Move>()
+    for _ in 0..200 {
+      var trial = copy studio, moves = List<Move>()
+      count = rng.below(max_other_moves + 1)
+      while moves.size < count {
+        move = choices[rng.below(choices.size)]
+        trial.apply(move) catch _ { continue }
+        moves.push(move)
+      }
 
-    position = nexts[pick % nexts.size]
+      dish = rng.below(capacities.size)
+      (ink, parts) = trial.strength(trial.dishes[dish])?.terms() else continue
+      if not (0 < ink < parts <= 30) or shades.has(Shade { ink, parts }) { continue }
+
+      studio = trial.after(:discard(dish, 1)) else panic("the dish isn't empty")
+      shades.push(Shade { ink, parts })
+      way.extend(moves + [Move.paint(dish)])
+      if shades.size == max_strokes {
+        shades.sort_with((a, b) => b.strength().is_below(a.strength()))
+        return (Brief { capacities, shades, ink: 4 }, way)
+      }
+    }
   }
+}
+
+test "no estimate is above what the rest of a drawn way takes" (seed: u32) {
+  var rng = random.new(seed)
+  for _ in 0..10 {
+    (brief, way) = draw_short_way(edit rng)
+    for made in 0..way.size {
+      studio = replay(brief, way[..made])
+      search = Search(studio)
+      expect least_ink(studio) is some(ink) and ink <= ink_spent(way[made..])
+      expect search.sketch(search.start).least_moves() <= way.size - made
+    }
+  }
+}
+
+test "the search does at least as well as the rest of a drawn way" (seed: u32) {
+  var rng = random.new(seed)
+  (brief, way) = draw_short_way(edit rng)
+  made = rng.below(way.size)
+  rest = way[made..]
+  best = best_short_way(replay(brief, way[..made]), ink_spent(rest)) else panic("it was overlooked")
+  expect (ink_spent(best), best.size) <= (ink_spent(rest), rest.size)
+  expect replay(brief, way[..made] + best).is_finished()
+}
+
+test "a near match that rounding can't tell from a shade is never painted" {
+  // Both dishes close in on the shore's 1/4, and only blending all of them makes it.
+  made = "g a, w a, w b 2, " + "p a b, p b a, ".repeat(20) + "p a b"
+  expect found(2, made, 2) == "11: pour A B, paint B"
 }
 
 test "of two dishes of the same size, the way names the one that it should" {
