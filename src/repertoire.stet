@@ -1,15 +1,22 @@
 // Lists all that can be done up to the next stroke. That depends only on how full the dishes are
 // and on the ink, so one list serves for whatever strengths they hold.
 import ./notation
-import ./palette { Darkness, Mixer, Tone, water }
+import ./palette { Darkness, Mixer, Tone, rounding, water }
 import ./studio { Move }
 import ./tray { Tray, max_dishes }
 
 // A short way has at most this many other moves before each stroke.
 pub const max_other_moves = 3
 
+// No commission has more.
+const max_capacity = 5
+const max_ink = 4
+
 // Each blend divides by at most 5 spoonfuls, so a stage's blends all come out in whole shares.
 const all_shares = 216_000  // 60 * 60 * 60
+
+// The lists of shares are filled out with water to a multiple of this, for vector instructions.
+const lanes = 16
 
 // A mixture, as its shares of black and of what each dish held as the stage began. The rest is
 // water.
@@ -23,11 +30,36 @@ pub data Stage {
   leaves: Tray,  // whose tones are positions in the repertoire's formulas
 }
 
-// Each list has an item for each formula. Of stages that do just the same, only the first is kept.
+// Each list has an item for each formula, by number. Of stages that do just the same, only the
+// first is kept.
 pub type Repertoire {
   of_black: List<F32>,
   of_dish: [List<F32>; max_dishes],
   pub readonly stages: List<List<Stage>>,  // those that paint with that formula
+}
+
+// Makes each repertoire for some dishes when it's first needed.
+pub type Repertoires { capacities: List<Int>, choices: List<Move>, made: List<Frozen<Repertoire>?> }
+
+pub fn Repertoires.new(capacities: [Int]) -> Repertoires {
+  require capacities.all(capacity => capacity <= max_capacity)
+
+  count = (max_ink + 1) * (max_capacity + 1).pow(max_dishes)
+  Repertoires { capacities, choices: every_move(capacities), made: List.filled(count, none) }
+}
+
+pub inline fn Repertoires.get(
+  edit self,
+  spoons: [u8; max_dishes],
+  ink_left: u8,
+) -> edit Frozen<Repertoire> {
+  var at = Int(ink_left)
+  for held in spoons { at = at * (max_capacity + 1) + held }
+  if @made[at] is none {
+    @made[at] = Frozen.of(Repertoire(spoons, ink_left, @capacities, @choices))
+  }
+
+  @made[at] else panic("it was just made")
 }
 
 // Lists each move that these dishes could ever allow, in alphabetical order.
@@ -47,11 +79,15 @@ pub fn every_move(capacities: [Int]) -> List<Move> {
   moves.sorted_by(move => notation.write_move(move))
 }
 
-// Makes the repertoire for any tray with this one's spoonfuls and ink.
-pub fn Repertoire.new(like: Tray, capacities: [Int], choices: [Move]) -> Repertoire {
-  var book = FormulaBook(), start = like
-  for dish, spoons in like.spoons {
-    start.tones[dish] = if spoons == 0 { water } else { book.all_from(dish) }
+fn Repertoire.new(
+  spoons: [u8; max_dishes],
+  ink_left: u8,
+  capacities: [Int],
+  choices: [Move],
+) -> Repertoire {
+  var book = FormulaBook(), start = Tray { tones: [water; max_dishes], spoons, ink_left }
+  for dish, held in spoons {
+    if held > 0 { start.tones[dish] = book.all_from(dish) }
   }
 
   // Going breadth first, and through the choices in order, meets the stages in order of rank.
@@ -101,6 +137,30 @@ pub simd fn Repertoire.darknesses(self, held: [Darkness; max_dishes]) -> List<Da
   made
 }
 
+// Returns false only if no stage makes this shade of dishes with these darknesses.
+pub simd fn Repertoire.may_make(self, shade: Darkness, held: [Darkness; max_dishes]) -> Bool {
+  size = @of_black.size
+  (of_a, of_b, of_c) = (@of_dish[0][..size], @of_dish[1][..size], @of_dish[2][..size])
+  var nearest = [Darkness(1); lanes], at: Size = 0
+  while at + lanes <= size {
+    for lane in 0..lanes {
+      n = at + lane
+      made = @of_black[n] + of_a[n] * held[0] + of_b[n] * held[1] + of_c[n] * held[2]
+      miss = (made - shade).abs()
+      nearest[lane] = if miss < nearest[lane] { miss } else { nearest[lane] }
+    }
+
+    at += lanes
+  }
+
+  var is_near: u32 = 0
+  for lane in 0..lanes {
+    is_near |= if nearest[lane] <= rounding { 1 } else { 0 }
+  }
+
+  is_near != 0
+}
+
 // Numbers formulas as a palette numbers strengths, with water and black first.
 type FormulaBook { formulas: Set<Formula> }
 
@@ -116,7 +176,9 @@ fn FormulaBook.all_from(edit self, dish: Size) -> Tone {
 }
 
 fn FormulaBook.column(self, shares: fn(Formula) -> i32) -> List<F32> {
-  @formulas.map(formula => F32(shares(formula)) / F32(all_shares))
+  var column = @formulas.map(formula => F32(shares(formula)) / F32(all_shares))
+  column.grow_to(column.size.round_up(lanes), 0.0)
+  column
 }
 
 fn FormulaBook.tone_of(edit self, formula: Formula) -> Tone {

@@ -63,19 +63,21 @@ const dish_sets: List<List<Int>> = [[2, 3], [4, 5], [2, 3, 5], [3, 3, 4]]
 
 test "a repertoire has the best stage for every outcome, in order" (picks: [u8; 3], ink: u8) {
   var bench = Bench(dish_sets[each(0..dish_sets.size)], picks, ink % 5)
-  repertoire = Repertoire(bench.start, bench.capacities, bench.choices)
+  repertoire = Repertoire(bench.start.spoons, bench.start.ink_left, bench.capacities, bench.choices)
   listed = repertoire.stages.flat_map(stages => copy stages).sorted_by(stage => stage.rank)
   expect listed.map(stage => copy stage.choices[..stage.size]) == bench.plain_stages().values()
 }
 
 test "a stage's formulas tell what its moves make" (picks: [u8; 3], ink: u8) {
   var bench = Bench(dish_sets[each(0..dish_sets.size)], picks, ink % 5)
-  repertoire = Repertoire(bench.start, bench.capacities, bench.choices)
+  repertoire = Repertoire(bench.start.spoons, bench.start.ink_left, bench.capacities, bench.choices)
   var held = [Darkness(0); max_dishes]
   for dish, tone in bench.start.tones { held[dish] = bench.tones.darkness(tone) }
 
   made = repertoire.darknesses(held)
+  expect not repertoire.may_make(0.999, held)
   for at, stages in repertoire.stages {
+    expect stages.is_empty() or repertoire.may_make(made[at], held)
     for stage in stages {
       Outcome { painted, leaves } = bench.outcome(stage)
       bench.expect_darkness(made[at], painted)

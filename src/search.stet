@@ -1,35 +1,15 @@
 // Finds the best short way to finish a painting, by an A* search that goes a stroke at a time.
 // There can be millions of stages to try, so each is sketched first, in rounded darknesses, and
 // only the few that look promising are worked out exactly.
+import ./estimate { Goal, Sketch, Strokes, max_strokes, only }
 import ./fraction { Fraction }
-import ./palette { Darkness, Palette, Tone, rounding }
-import ./repertoire { Repertoire, Stage, every_move, max_other_moves }
+import ./palette { Darkness, Palette, Tone }
+import ./repertoire { Repertoires, Stage, every_move, max_other_moves }
 import ./studio { Move, Studio }
 import ./tray { Tray, max_dishes }
 
-// No commission has more.
-const max_strokes = 5
-
-// A bit for each stroke.
-type Strokes = u8
-
-fn only(stroke: Size) -> Strokes { u8(1 << stroke) }
-
 // All of a studio that matters to the rest of the game.
 data Position { tray: Tray, unpainted: Strokes }
-
-// A mixture's darkness, and the shades that it may match.
-data Glimpse { darkness: Darkness, near: Strokes }
-
-// What can be told of a position without exact tones. `unmixed` has the unpainted shades that no
-// dish can be holding.
-data Sketch {
-  darknesses: [Darkness; max_dishes],
-  spoons: [u8; max_dishes],
-  ink_left: u8,
-  unpainted: Strokes,
-  unmixed: Strokes,
-}
 
 // Some stages from the start.
 data Path {
@@ -52,10 +32,10 @@ type Search {
   start: Position,
   capacities: List<Int>,
   shades: [Tone; max_strokes],
-  shade_darknesses: [Darkness; max_strokes],
+  goal: Goal,
   choices: List<Move>,
   palette: Palette,
-  repertoires: Map<([u8; max_dishes], u8), Frozen<Repertoire>> = Map(),  // by spoonfuls and ink
+  repertoires: Repertoires,
   paths: List<Path> = [],
   leads: Heap<Lead> = Heap(),
   records: Map<Position, (u8, u16)> = Map(),  // the best length and opening that reach each
@@ -119,9 +99,10 @@ fn Search.new(studio: Studio) -> Search {
     start: Position { tray, unpainted },
     capacities,
     shades,
-    shade_darknesses,
+    goal: Goal(shade_darknesses),
     choices: every_move(capacities),
     palette: tones,
+    repertoires: Repertoires(capacities),
   }
 }
 
@@ -133,10 +114,9 @@ fn Search.shortest_way(edit self, ink: u8) -> List<Move>? {
   @leads.clear()
 
   sketch = @sketch(@start)
-  if sketch.has_ink_for(@shade_darknesses) {
-    @keep(Path { position: @start }, sketch.least_moves())
-  }
+  if not @goal.may_cover(sketch) or not @goal.may_reach(sketch) { return none }
 
+  @keep(Path { position: @start }, @goal.least_moves(sketch))
   while @leads.pop((a, b) => a.is_before(b)) is some(lead) {
     path = @paths[lead.path]
     if path.position.unpainted == 0 { return @moves_of(path) }
@@ -148,22 +128,23 @@ fn Search.shortest_way(edit self, ink: u8) -> List<Move>? {
 
 // Tries the stages that might make a way of the lead's length. The rest wait for a later lead,
 // since a way is often found before their turn.
-fn Search.follow(edit self, lead: Lead) {
+simd fn Search.follow(edit self, lead: Lead) {
   path = @paths[lead.path]
-  repertoire = @repertoire_for(path.position.tray)
-  held = @darknesses(path.position.tray)
-  glimpses = repertoire.darknesses(held).map(darkness => @glimpse(darkness))
+  Position { tray, unpainted } = path.position
+  repertoire = copy @repertoires.get(tray.spoons, tray.ink_left)
+  made = repertoire.darknesses(@sketch(path.position).darknesses)
+  near = made.map(darkness => @goal.near(darkness))
 
   var next_length = u8.max_value()
-  for at, paint in glimpses {
-    if (paint.near & path.position.unpainted) == 0 { continue }
+  for formula, stroke in near {
+    if (stroke & unpainted) == 0 { continue }
 
-    for stage in repertoire.stages[at] {
-      sketch = Sketch(stage.leaves, path.position.unpainted & ~paint.near, tone => glimpses[tone])
-      length = path.length + stage.size + sketch.least_moves()
+    for stage in repertoire.stages[formula] {
+      sketch = Sketch(stage.leaves, unpainted & ~stroke, left => (made[left], near[left]))
+      length = path.length + stage.size + @goal.least_moves(sketch)
       if length > lead.length {
         next_length = min(next_length, length)
-      } else if length > lead.tried and sketch.has_ink_for(@shade_darknesses) {
+      } else if length > lead.tried and @goal.may_cover(sketch) and @may_go_on(sketch) {
         // After a near match, the formula's other stages would be no better.
         position = @after_stage(path.position, stage) else break
         opening = if path.last is none { stage.rank } else { path.opening }
@@ -178,13 +159,6 @@ fn Search.follow(edit self, lead: Lead) {
   if next_length < u8.max_value() {
     @leads.push(Lead { ..lead, length: next_length, tried: lead.length }, (a, b) => a.is_before(b))
   }
-}
-
-fn Search.repertoire_for(edit self, tray: Tray) -> Frozen<Repertoire> {
-  @repertoires.get_or_insert_by(
-    (tray.spoons, tray.ink_left),
-    () => Frozen.of(Repertoire(tray, @capacities, @choices)),
-  )
 }
 
 // Keeps a path as a lead, unless it can't be finished or another gets there at least as well.
@@ -231,78 +205,26 @@ fn Search.after(edit self, take position: Position, move: Move) -> Position? {
   position
 }
 
-fn Search.darknesses(self, tray: Tray) -> [Darkness; max_dishes] {
-  var found = [Darkness(0); max_dishes]
-  for dish, tone in tray.tones { found[dish] = @palette.darkness(tone) }
-  found
-}
-
-fn Search.glimpse(self, darkness: Darkness) -> Glimpse {
-  var near: Strokes = 0
-  for stroke, shade in @shade_darknesses {
-    if (shade - darkness).abs() <= rounding { near |= only(stroke) }
-  }
-
-  Glimpse { darkness, near }
-}
-
 fn Search.sketch(self, position: Position) -> Sketch {
-  Sketch(position.tray, position.unpainted, tone => @glimpse(@palette.darkness(tone)))
+  Sketch(position.tray, position.unpainted, tone => {
+    darkness = @palette.darkness(tone)
+    (darkness, @goal.near(darkness))
+  })
 }
 
-fn Sketch.new(tray: Tray, unpainted: Strokes, glimpse_of: fn(Tone) -> Glimpse) -> Sketch {
-  var darknesses = [Darkness(0); max_dishes], unmixed = unpainted
-  for dish, tone in tray.tones {
-    glimpse = glimpse_of(tone)
-    darknesses[dish] = glimpse.darkness
-    unmixed &= ~glimpse.near
+// Returns false only if a shade is out of reach, or no stage leads to a stroke. Most paths end
+// here.
+fn Search.may_go_on(edit self, sketch: Sketch) -> Bool {
+  if sketch.unpainted == 0 { return true }
+
+  var may_paint = sketch.unmixed != sketch.unpainted
+  repertoire = @repertoires.get(sketch.spoons, sketch.ink_left)
+  for stroke, shade in @goal.shades {
+    if may_paint or (sketch.unpainted & only(stroke)) == 0 { continue }
+    may_paint = repertoire.may_make(shade, sketch.darknesses)
   }
 
-  Sketch { darknesses, spoons: tray.spoons, ink_left: tray.ink_left, unpainted, unmixed }
-}
-
-// The rest of this file estimates what finishing takes. An estimate that's too low only costs time,
-// but one that's too high can lose the best way.
-
-// Each stroke takes a move, and one more if its shade has yet to be mixed.
-fn Sketch.least_moves(self) -> u8 { u8(@unpainted.count_ones() + @unmixed.count_ones()) }
-
-// Blending never adds to the pigment in the darkest n spoonfuls, so those have to cover the darkest
-// n unpainted shades. And a blend makes at least two spoonfuls, so if one of those shades has yet
-// to be mixed, the last to be mixed leaves one over, which is no paler than the nth.
-fn Sketch.has_ink_for(self, shades: [Darkness; max_strokes]) -> Bool {
-  spoonfuls = @darkest_spoonfuls()
-  var surplus = rounding, count = 0, must_mix = false
-  for stroke, shade in shades {
-    if (@unpainted & only(stroke)) == 0 { continue }
-
-    surplus += spoonfuls[count] - shade
-    count += 1
-    if (@unmixed & only(stroke)) != 0 { must_mix = true }
-    if surplus < 0.0 or (must_mix and surplus + spoonfuls[count] < shade) { return false }
-  }
-
-  true
-}
-
-fn Sketch.darkest_spoonfuls(self) -> [Darkness; max_strokes + 1] {
-  var dishes = [0, 1, 2]
-  dishes.sort_by(dish => -@darknesses[dish])
-
-  var spoonfuls = [Darkness(0); max_strokes + 1], count = 0
-  for _ in 0..@ink_left {
-    spoonfuls[count] = 1.0
-    count += 1
-  }
-
-  for dish in dishes {
-    for _ in 0..min(@spoons[dish], spoonfuls.size - count) {
-      spoonfuls[count] = @darknesses[dish]
-      count += 1
-    }
-  }
-
-  spoonfuls
+  may_paint and @goal.may_reach(sketch)
 }
 
 // Without fresh ink, dishes of 7/8 and 7/12 only ever make sevens, and never a 1/6.

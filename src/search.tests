@@ -72,7 +72,9 @@ fn least_ink(studio: Studio) -> Int? {
   var search = Search(studio)
   for ink in 0..=studio.ink_left() {
     search.start.tray.ink_left = u8(ink)
-    if search.sketch(search.start).has_ink_for(search.shade_darknesses)
+    sketch = search.sketch(search.start)
+    if search.goal.may_cover(sketch)
+        and search.goal.may_reach(sketch)
         and not search.is_stuck_on_a_factor(search.start) {
       return ink
     }
@@ -92,13 +94,19 @@ test "the estimate of ink sees more than the total pigment" {
   expect least_ink_after(2, "g a, d a, g b, w b 3, d b 1, w b, g a") is none
 }
 
+test "the estimate of ink sees that spoonfuls are whole" {
+  // There's pigment enough for two spoonfuls of the pine 5/6, but 4/15 and two of black make 49/60.
+  expect least_ink_after(4315, "g c 2, w c, paint c, w c 3, p c a 2, w c") is none
+  expect least_ink_after(4315, "g c 2, w c, paint c, w c 2") == 2
+}
+
 test "no estimate is above what the rest of a recipe takes" {
   commission = book.commission(each(1..=60))
   for made in 0..=commission.recipe.size {
     studio = replay(commission.brief, commission.recipe[..made])
     search = Search(studio)
     expect least_ink(studio) == studio.ink_left() - 1
-    expect search.sketch(search.start).least_moves() <= commission.recipe.size - made
+    expect search.goal.least_moves(search.sketch(search.start)) <= commission.recipe.size - made
   }
 }
 
@@ -141,9 +149,10 @@ test "no estimate is above what the rest of a drawn way takes" (seed: u32) {
     (brief, way) = draw_short_way(edit rng)
     for made in 0..way.size {
       studio = replay(brief, way[..made])
-      search = Search(studio)
+      var search = Search(studio)
       expect least_ink(studio) is some(ink) and ink <= ink_spent(way[made..])
-      expect search.sketch(search.start).least_moves() <= way.size - made
+      expect search.may_go_on(search.sketch(search.start))
+      expect search.goal.least_moves(search.sketch(search.start)) <= way.size - made
     }
   }
 }
