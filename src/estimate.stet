@@ -118,11 +118,12 @@ pub inline fn Goal.may_cover(self, sketch: Sketch) -> Bool {
   any_short == 0
 }
 
-// Returns false only if no moves could mix some shade, for want of whole spoonfuls darker than it.
-//
+// Returns false only if no moves could finish, since dark ink comes in whole spoonfuls.
+pub fn Goal.may_darken(self, sketch: Sketch) -> Bool { @may_reach(sketch) and @may_share(sketch) }
+
 // Mixing a shade brings a paler spoonful up to it. The best that one can do is to start as the
 // darkest of those, and to meet each darker one in turn, one to one and palest first.
-pub fn Goal.may_reach(self, sketch: Sketch) -> Bool {
+fn Goal.may_reach(self, sketch: Sketch) -> Bool {
   var dishes = [0, 1, 2]
   dishes.sort_by(dish => sketch.darknesses[dish])
   for stroke, shade in @shades {
@@ -143,4 +144,29 @@ pub fn Goal.may_reach(self, sketch: Sketch) -> Bool {
   }
 
   true
+}
+
+// Say that just one spoonful is as dark as the second darkest shade. If its first blend is darker
+// than the darkest, a pale spoonful can then get only 3/8 of the way up to where it was. Where that
+// isn't enough, the blend has to be that shade itself, and of just two spoonfuls. The stroke takes
+// one, and the other has to make the second shade.
+fn Goal.may_share(self, sketch: Sketch) -> Bool {
+  if sketch.unpainted.count_ones() < 2 { return true }
+
+  darkest = sketch.unpainted.trailing_zeros()
+  first = @shades[darkest]
+  second = @shades[(sketch.unpainted & ~only(darkest)).trailing_zeros()]
+  var dark_spoons = sketch.ink_left, dark: Darkness = 1.0, pale: Darkness = 0.0
+  for dish, darkness in sketch.darknesses {
+    if darkness < second {
+      pale = max(pale, darkness)
+    } else {
+      dark_spoons += sketch.spoons[dish]
+      dark = darkness
+    }
+  }
+
+  dark_spoons != 1
+    or pale + (dark - pale) * 3.0 / 8.0 >= first - rounding
+    or (first + pale) / 2.0 >= second - rounding
 }

@@ -114,7 +114,7 @@ fn Search.shortest_way(edit self, ink: u8) -> List<Move>? {
   @leads.clear()
 
   sketch = @sketch(@start)
-  if not @goal.may_cover(sketch) or not @goal.may_reach(sketch) { return none }
+  if not @goal.may_cover(sketch) or not @goal.may_darken(sketch) { return none }
 
   @keep(Path { position: @start }, @goal.least_moves(sketch))
   while @leads.pop((a, b) => a.is_before(b)) is some(lead) {
@@ -142,9 +142,11 @@ simd fn Search.follow(edit self, lead: Lead) {
     for stage in repertoire.stages[formula] {
       sketch = Sketch(stage.leaves, unpainted & ~stroke, left => (made[left], near[left]))
       length = path.length + stage.size + @goal.least_moves(sketch)
+      if length <= lead.tried or length >= next_length or not @goal.may_cover(sketch) { continue }
+
       if length > lead.length {
-        next_length = min(next_length, length)
-      } else if length > lead.tried and @goal.may_cover(sketch) and @may_go_on(sketch) {
+        next_length = length
+      } else if @may_go_on(sketch) {
         // After a near match, the formula's other stages would be no better.
         position = @after_stage(path.position, stage) else break
         opening = if path.last is none { stage.rank } else { path.opening }
@@ -224,7 +226,7 @@ fn Search.may_go_on(edit self, sketch: Sketch) -> Bool {
     may_paint = repertoire.may_make(shade, sketch.darknesses)
   }
 
-  may_paint and @goal.may_reach(sketch)
+  may_paint and @goal.may_darken(sketch)
 }
 
 // Without fresh ink, dishes of 7/8 and 7/12 only ever make sevens, and never a 1/6.

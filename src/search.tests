@@ -74,7 +74,7 @@ fn least_ink(studio: Studio) -> Int? {
     search.start.tray.ink_left = u8(ink)
     sketch = search.sketch(search.start)
     if search.goal.may_cover(sketch)
-        and search.goal.may_reach(sketch)
+        and search.goal.may_darken(sketch)
         and not search.is_stuck_on_a_factor(search.start) {
       return ink
     }
@@ -98,6 +98,12 @@ test "the estimate of ink sees that spoonfuls are whole" {
   // There's pigment enough for two spoonfuls of the pine 5/6, but 4/15 and two of black make 49/60.
   expect least_ink_after(4315, "g c 2, w c, paint c, w c 3, p c a 2, w c") is none
   expect least_ink_after(4315, "g c 2, w c, paint c, w c 2") == 2
+}
+
+test "the estimate of ink sees that one spoonful can't darken two shades" {
+  // Black and water make the 1/2, but what's left and 2/15 make only 19/60, and not the 1/3.
+  made = "w c 3, w a 2, g c 2, p a b 2, w a 2, p c b, d c 3, p a c 2, w c, p c a 2"
+  expect least_ink_after(19395, made) is none
 }
 
 test "no estimate is above what the rest of a recipe takes" {

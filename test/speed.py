@@ -39,6 +39,7 @@ for number, moves, reply in [
     (3391, in_3391, WASTEFUL.format("hill 1/3", 17, "paint A", 11)),
     (3391, f"{in_3391}, d b, w b, p b c, p c b", WASTEFUL.format("hill 1/3", 18, "discard C 1, paint A", 15)),
     (3286, "w c 4, g c, paint c, g a, w c, w b 3, p b a, p a b, d c 1", WASTEFUL.format("cliff 1/3", 14, "discard C, pour B C 2, pour A B, paint B", 6)),
+    (19395, "w c 3, w a 2, g c 2, p a b 2, w a 2, p c b, d c 3, p a c 2, w c, p c a 2", LOST.format(10)),
     (41, "g c, w c 4, p c b 2, w c 2, w a, w b, d c 1, g c, d c 1, p b a", WASTEFUL.format("steam 2/15", 16, "paint B", 10)),
 ]:
     assert nudge(number, moves) == re.sub(r"\nTry: .*", "", reply), (number, moves)
