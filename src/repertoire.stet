@@ -48,18 +48,27 @@ pub fn Repertoires.new(capacities: [Int]) -> Repertoires {
   Repertoires { capacities, choices: every_move(capacities), made: List.filled(count, none) }
 }
 
-pub inline fn Repertoires.get(
-  edit self,
+pub fn Repertoires.get(edit self, spoons: [u8; max_dishes], ink_left: u8) -> Frozen<Repertoire> {
+  at = place_of(spoons, ink_left)
+  if @made[at] is some(known) { return known }
+
+  repertoire = Frozen.of(Repertoire(spoons, ink_left, @capacities, @choices))
+  @made[at] = repertoire
+  repertoire
+}
+
+pub fn Repertoires.if_made(
+  self,
   spoons: [u8; max_dishes],
   ink_left: u8,
-) -> edit Frozen<Repertoire> {
+) -> read Frozen<Repertoire>? {
+  @made[place_of(spoons, ink_left)]
+}
+
+fn place_of(spoons: [u8; max_dishes], ink_left: u8) -> Int {
   var at = Int(ink_left)
   for held in spoons { at = at * (max_capacity + 1) + held }
-  if @made[at] is none {
-    @made[at] = Frozen.of(Repertoire(spoons, ink_left, @capacities, @choices))
-  }
-
-  @made[at] else panic("it was just made")
+  at
 }
 
 // Lists each move that these dishes could ever allow, in alphabetical order.
@@ -189,6 +198,8 @@ fn FormulaBook.tone_of(edit self, formula: Formula) -> Tone {
 
 FormulaBook is Mixer {
   fn blend(edit self, first: Tone, first_spoons: u8, second: Tone, second_spoons: u8) -> Tone {
+    if first_spoons == 0 or first == second { return second }
+
     (a, b) = (@formulas.key_at(first), @formulas.key_at(second))
     var blend = Formula { ..a, of_black: mean(a.of_black, first_spoons, b.of_black, second_spoons) }
     for dish in 0..max_dishes {

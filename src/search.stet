@@ -131,7 +131,7 @@ fn Search.shortest_way(edit self, ink: u8) -> List<Move>? {
 simd fn Search.follow(edit self, lead: Lead) {
   path = @paths[lead.path]
   Position { tray, unpainted } = path.position
-  repertoire = copy @repertoires.get(tray.spoons, tray.ink_left)
+  repertoire = @repertoires.get(tray.spoons, tray.ink_left)
   made = repertoire.darknesses(@sketch(path.position).darknesses)
   near = made.map(darkness => @goal.near(darkness))
 
@@ -146,7 +146,7 @@ simd fn Search.follow(edit self, lead: Lead) {
 
       if length > lead.length {
         next_length = length
-      } else if @may_go_on(sketch) {
+      } else if @may_paint(sketch) and @goal.may_darken(sketch) {
         // After a near match, the formula's other stages would be no better.
         position = @after_stage(path.position, stage) else break
         opening = if path.last is none { stage.rank } else { path.opening }
@@ -214,19 +214,18 @@ fn Search.sketch(self, position: Position) -> Sketch {
   })
 }
 
-// Returns false only if a shade is out of reach, or no stage leads to a stroke. Most paths end
-// here.
-fn Search.may_go_on(edit self, sketch: Sketch) -> Bool {
-  if sketch.unpainted == 0 { return true }
+// Returns false only if there's a stroke to paint, and no stage leads to one. Most paths end here.
+fn Search.may_paint(self, sketch: Sketch) -> Bool {
+  if sketch.unpainted == 0 or sketch.unmixed != sketch.unpainted { return true }
 
-  var may_paint = sketch.unmixed != sketch.unpainted
-  repertoire = @repertoires.get(sketch.spoons, sketch.ink_left)
+  // Making a repertoire just for this would slow down the many searches that are short.
+  repertoire = @repertoires.if_made(sketch.spoons, sketch.ink_left) else return true
   for stroke, shade in @goal.shades {
-    if may_paint or (sketch.unpainted & only(stroke)) == 0 { continue }
-    may_paint = repertoire.may_make(shade, sketch.darknesses)
+    is_wanted = (sketch.unpainted & only(stroke)) != 0
+    if is_wanted and repertoire.may_make(shade, sketch.darknesses) { return true }
   }
 
-  may_paint and @goal.may_darken(sketch)
+  false
 }
 
 // Without fresh ink, dishes of 7/8 and 7/12 only ever make sevens, and never a 1/6.

@@ -157,8 +157,10 @@ test "no estimate is above what the rest of a drawn way takes" (seed: u32) {
       studio = replay(brief, way[..made])
       var search = Search(studio)
       expect least_ink(studio) is some(ink) and ink <= ink_spent(way[made..])
-      expect search.may_go_on(search.sketch(search.start))
-      expect search.goal.least_moves(search.sketch(search.start)) <= way.size - made
+      sketch = search.sketch(search.start)
+      _ = search.repertoires.get(sketch.spoons, sketch.ink_left)
+      expect search.may_paint(sketch)
+      expect search.goal.least_moves(sketch) <= way.size - made
     }
   }
 }
