@@ -106,6 +106,13 @@ test "the estimate of ink sees that one spoonful can't darken two shades" {
   expect least_ink_after(19395, made) is none
 }
 
+test "but one spoonful can, if it's blended darker than the first shade and then thinned" {
+  // Two halves become a half and two quarters, and then 3/8 exactly.
+  shades = [(3, 8), (1, 4), (1, 8), (1, 16), (1, 32)].map(((ink, parts)) => Shade { ink, parts })
+  studio = replay(Brief { capacities: [3, 4], shades, ink: 1 }, notation.parse_moves("w b"))
+  expect best_short_way(studio, 1) is not none
+}
+
 test "no estimate is above what the rest of a recipe takes" {
   commission = book.commission(each(1..=60))
   for made in 0..=commission.recipe.size {
