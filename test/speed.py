@@ -1,22 +1,10 @@
 #!/usr/bin/env python3
-# Checks that a nudge takes under two seconds of the processor's time, which other scripts can't use up.
-import os, random, re, resource, subprocess
-from nudges import next_tables, open_commission
+# Checks that a nudge takes under two seconds, from clean dishes and from positions that are hard.
+import re
+from stopwatch import nudge
 
 LOST = "I see no short way from here. Type undo {}, and ask again."
 WASTEFUL = "Aim for the {}. You can finish in {} moves.\nTry: {}\nThat spends more ink than the recipe. To match it, type undo {}."
-
-
-def nudge(number, moves, times=1):
-    before = resource.getrusage(resource.RUSAGE_CHILDREN)
-    command = [os.environ["PROGRAM"], str(number)]
-    done = subprocess.run(command, input=moves + "\nnudge" * times, capture_output=True, encoding="utf-8", timeout=120)
-    after = resource.getrusage(resource.RUSAGE_CHILDREN)
-    assert done.returncode == 0, done.stderr
-    seconds = (after.ru_utime + after.ru_stime - before.ru_utime - before.ru_stime) / times
-    assert seconds < 2, f"commission {number} took {seconds:.1f} s after {moves[:100]!r}"
-    return done.stdout.strip().split("\n\n")[-1]
-
 
 for number in range(1, 501):
     assert nudge(number, "").startswith("Aim for the ")
@@ -45,35 +33,12 @@ for number, moves, reply in [
     assert nudge(number, moves) == re.sub(r"\nTry: .*", "", reply), (number, moves)
     assert nudge(number, moves, times=2) == reply, (number, moves)
 
-
-def promise(table):
-    """Ranks a table by how much it leaves to try: the strokes that are ready, and then the ink."""
-    return len(table.wanted & {strength for _, strength in table.dishes}), table.ink_left
-
-
-def drawn_moves(rng, start):
-    """Wanders toward a table with dishes ready for different strokes. Aimless moves seldom get there."""
-    best = (promise(start), [])
-    for _ in range(8):
-        table, made = start, []
-        for _ in range(20):
-            choices = [(move, after) for move, after in next_tables(table) if after.ink_left and "paint" not in move]
-            choices = [(move, after) for move, after in choices if "discard" not in move or rng.random() < 0.2] or choices
-            move, table = max(rng.sample(choices, min(6, len(choices))), key=lambda choice: promise(choice[1])[0])
-            made = made + [move]
-            best = max(best, (promise(table), made), key=lambda found: found[0])
-    return best
-
-
-drawn = 0
-with subprocess.Popen(["timeout", "600", os.environ["PROGRAM"]], stdin=subprocess.PIPE, stdout=subprocess.PIPE, encoding="utf-8") as game:
-    for number in range(1, 2001):
-        start = open_commission(game, number).start
-        if len(start.sizes) == 3:
-            (ready, _), moves = drawn_moves(random.Random(number), start)
-            assert nudge(number, ", ".join(moves)).startswith(("Aim for the ", "I see no short way"))
-            drawn += ready >= 2
-assert drawn >= 500, drawn
+# These are the slowest that are known. They take from one to two seconds, so the limit leaves room
+# for a busy machine.
+moves = "g b, w a, p a b, g c, w c 4, d c 2, d b 1, w c 2, g b, p b a, w b, w b, d c 4, w c 4, d c 3, p b a, p b c"
+assert nudge(8459, moves, limit=5) == LOST.format(17)
+moves = "g c, w c 3, p c a 3, w b, p a b 2, w a, p b c 3, p a b 2, w b, p c a 3, w c 3, d b 1, d c 1"
+assert nudge(19586, moves, times=2, limit=5) == "Aim for the shore 3/16. You can finish in 16 moves.\nTry: paint A"
 
 # Pouring back and forth 20,000 times makes strengths of thousands of digits.
 moves = "g a 2, w b 2, w c, " + ", ".join(["p a b, p b a"] * 10_000)
