@@ -16,8 +16,8 @@ None.
 6. Every commission has a recipe that fits its dishes and its ink.
 7. I'm never told of a dead end while the painting can still be finished.
 8. A commission's number always gives the same puzzle, in later versions too.
-9. If I keep doing what `nudge` says, from any position, every move is accepted and I finish the
-   painting.
+9. A nudge never overlooks a short way. If I keep doing what it says, from any position, every move
+   is accepted and I finish the painting.
 10. Asking for a nudge never changes my dishes, ink, strokes or moves.
 11. An undo or restart never counts as a move, for a later undo or in the final comparison.
 12. Alone on its line, an undo or a restart gives its full answer, with the table, and never the
@@ -57,7 +57,8 @@ None.
 - If there's no way, a nudge says how many moves to undo to be just after the latest stroke that has
   one, or else at the start. If the best way takes more ink than the recipe, it does the same for a
   way on the recipe's ink. Finding no way isn't a dead end, and brings no warning.
-- In ordinary play, a nudge answers within two seconds, with three dishes too.
+- In ordinary play, a nudge answers within two seconds, the first time that it's asked, with three
+  dishes too. It never gives up on a search to be in time.
 - After a "Try" line, beating the recipe's moves earns no praise, until `next` or `play` opens a
   commission. Undo and restart don't bring the praise back.
 - Two numbers may have the same dishes and shades.

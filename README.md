@@ -108,12 +108,18 @@ would stop the program (src/nudge.stet). It's proved that, with that check:
 ## What's only tested
 - That a nudge misses no way, chooses the best one and goes back no further than it should, and that
   its reply words all this rightly. test/nudges.py compares replies with a plain model's, though
-  only late in a painting, since the model is slow.
+  only late in a painting, since the model is slow. From any point in one, src/search.tests checks
+  that the search does at least as well as a short way that's drawn at random.
 - That doing as the nudges say, one after another, finishes the painting. test/nudges.py does so
   from 750 positions.
-- A nudge's speed (test/speed.py). It should answer within two seconds, and nearly always does: of
-  200,000 random positions with three dishes, 999 in 1,000 took under 0.1 s. But a few ordinary
-  positions take much longer, and the worst that's known takes 18 s (see REVIEWS.md).
+- A nudge's speed (test/speed.py, test/speed_drawn.py). It should answer within two seconds, and
+  usually takes a few hundredths of one. It's slowest with three dishes, when some are ready for a
+  stroke and ink is short. The longest wait that's known is about two seconds (1.7 to 2.1, or 2.5 on
+  a busy machine), in commission 19586, after these moves:
+
+      g c, w c 3, p c a 3, w b, p a b 2, w a, p b c 3, p a b 2, w b, p c a 3, w c 3, d b 1, d c 1
+
+  It turned up in a search for slow nudges, among some 36,000 positions, so there may be worse.
 - When a nudge shows its "Try" line, and the praise that's withheld afterward.
 - That a number keeps its puzzle: 16 are written out in src/book.tests, and test/puzzles.py has
   digests of the first 4,000 and of 1,000 very large ones.
