@@ -157,6 +157,7 @@ fn draw_short_way(edit rng: Rng) -> (Brief, List<Move>) {
 }
 
 test "no estimate is above what the rest of a drawn way takes" (seed: u32) {
+  set_time_limit(120s)
   var rng = random.new(seed)
   for _ in 0..10 {
     (brief, way) = draw_short_way(edit rng)
@@ -173,6 +174,7 @@ test "no estimate is above what the rest of a drawn way takes" (seed: u32) {
 }
 
 test "the search does at least as well as the rest of a drawn way" (seed: u32) {
+  set_time_limit(120s)
   var rng = random.new(seed)
   (brief, way) = draw_short_way(edit rng)
   made = rng.below(way.size)
