@@ -35,8 +35,7 @@ Type `grind a, water a`, and you'll see:
 | `look`, `help`, `quit` | see the commission again, list the commands, or leave |
 
 With no number, a move takes one spoonful, but `discard` takes them all. Commas join moves, and
-an `undo` or `restart` may come before the first of them. If any part of a line is refused or
-misspelled, none of it is done, not even its undo or restart, and the reply says so.
+an `undo` or `restart` may come before the first of them.
 
 A nudge looks at every way to finish that has at most three other moves before each stroke, and at
 the rest of the recipe if your table matches some point in it. It chooses the least ink, and then
