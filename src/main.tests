@@ -7,6 +7,29 @@ fn play(arguments: Str, input: Str) -> CommandResult {
   result
 }
 
+// A transcript begins with a command line, such as "$ ink 1". Each line that begins with ">" is
+// typed, and the rest is all that the game prints.
+fn expect_transcript(transcript: Str) {
+  lines = transcript.lines()
+  var typed = "", printed = ""
+  for line in lines[1..] {
+    if line.strip_prefix(">") is some(command) {
+      typed.add("{command.trim_prefix(" ")}\n")
+    } else {
+      printed.add("{line}\n")
+    }
+  }
+
+  expect play(lines[0].trim_prefix("$ ink "), typed) == CommandResult { stdout: printed }
+}
+
+const sittings = embed "sittings/"
+
+test "each sitting in src/sittings plays just as it's written" with scenarios {
+  (_, transcript) = sittings[each(0..sittings.size)]
+  expect_transcript(transcript.utf8() else panic("a transcript is text"))
+}
+
 test "a commission can be played to its end" with scenarios {
   result = play("", "grind a\nwater a\npaint a\n" + "water a\r\npaint a\n".repeat(4))
   expect result.exit_code == 0 and result.stderr == ""

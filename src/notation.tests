@@ -31,6 +31,11 @@ test "a line with anything but moves beside its moves is misspelled" {
     == :misspelled(:unknown_verb)
 }
 
+test "a comma is part of a bad number after play, unless it's joined to the word" {
+  expect parse_command(each("play 1,000", "play 2, g a", "play , g a")) == :play(none)
+  expect parse_command(each("play, g a", "quit,", "quit ,")) == :misspelled(:unknown_verb)
+}
+
 test "an undo or restart may go on with moves" {
   moves = Sequel.moves([:grind(0, 1), :water(1, 2)])
   expect parse_command(each("undo, g a, w b 2", "U ,G A,W B 2")) == :back_and_on(:undo(1), moves)
