@@ -1,9 +1,11 @@
 // Finds the best short way to finish a painting, by an A* search that goes a stroke at a time.
 // There can be millions of stages to try, so each is sketched first, in rounded darknesses, and
 // only the few that look promising are worked out exactly.
-import ./estimate { Goal, Sketch, Strokes, max_strokes, only }
+part pruning
+
+import ./estimate { Sketch, Strokes, max_strokes, only, shades_near }
 import ./fraction { Fraction }
-import ./palette { Darkness, Palette, Tone }
+import ./palette { Darkness, Palette, Tone, rounding }
 import ./repertoire { Repertoires, Stage, every_move, max_other_moves }
 import ./studio { Move, Studio }
 import ./tray { Tray, max_dishes }
@@ -19,6 +21,8 @@ data Path {
   last: (u32, Stage)? = none,  // the path that it adds to, and the stage that it adds
 }
 
+fn Path.score(self) -> (u8, u16) { (@length, @opening) }
+
 // The stages after this path whose estimate of a way's length is at most `tried` have been seen to.
 // No way that begins with another can do better on length, and then on opening.
 data Lead { length: u8, opening: u16, path: u32, tried: u8 = 0 }
@@ -31,8 +35,9 @@ fn Lead.is_before(self, other: Lead) -> Bool {
 type Search {
   start: Position,
   capacities: List<Int>,
-  shades: [Tone; max_strokes],
-  goal: Goal,
+  shades: [Darkness; max_strokes],
+  shade_tones: [Tone; max_strokes],
+  needs: List<Needs>,
   choices: List<Move>,
   palette: Palette,
   repertoires: Repertoires,
@@ -87,11 +92,11 @@ fn Search.new(studio: Studio) -> Search {
     tray.spoons[at] = u8(dish.spoons)
   }
 
-  var shades = [palette.water; max_strokes], shade_darknesses = [Darkness(0); max_strokes]
+  var shade_tones = [palette.water; max_strokes], shades = [Darkness(0); max_strokes]
   var unpainted: Strokes = 0
   for at, stroke in studio.strokes {
-    shades[at] = tones.tone_of(wanted[at])
-    shade_darknesses[at] = tones.darkness(shades[at])
+    shade_tones[at] = tones.tone_of(wanted[at])
+    shades[at] = tones.darkness(shade_tones[at])
     if not stroke.is_painted { unpainted |= only(at) }
   }
 
@@ -99,7 +104,8 @@ fn Search.new(studio: Studio) -> Search {
     start: Position { tray, unpainted },
     capacities,
     shades,
-    goal: Goal(shade_darknesses),
+    shade_tones,
+    needs: every_need(shades),
     choices: every_move(capacities),
     palette: tones,
     repertoires: Repertoires(capacities),
@@ -114,9 +120,9 @@ fn Search.shortest_way(edit self, ink: u8) -> List<Move>? {
   @leads.clear()
 
   sketch = @sketch(@start)
-  if not @goal.may_cover(sketch) or not @goal.may_darken(sketch) { return none }
+  if not @may_finish(sketch) { return none }
 
-  @keep(Path { position: @start }, @goal.least_moves(sketch))
+  @keep(Path { position: @start }, sketch.least_moves())
   while @leads.pop((a, b) => a.is_before(b)) is some(lead) {
     path = @paths[lead.path]
     if path.position.unpainted == 0 { return @moves_of(path) }
@@ -133,7 +139,7 @@ simd fn Search.follow(edit self, lead: Lead) {
   Position { tray, unpainted } = path.position
   repertoire = @repertoires.get(tray.spoons, tray.ink_left)
   made = repertoire.darknesses(@sketch(path.position).darknesses)
-  near = made.map(darkness => @goal.near(darkness))
+  near = made.map(darkness => shades_near(@shades, darkness))
 
   var next_length = u8.max_value()
   for formula, stroke in near {
@@ -141,12 +147,12 @@ simd fn Search.follow(edit self, lead: Lead) {
 
     for stage in repertoire.stages[formula] {
       sketch = Sketch(stage.leaves, unpainted & ~stroke, left => (made[left], near[left]))
-      length = path.length + stage.size + @goal.least_moves(sketch)
-      if length <= lead.tried or length >= next_length or not @goal.may_cover(sketch) { continue }
+      length = path.length + stage.size + sketch.least_moves()
+      if length <= lead.tried or length >= next_length { continue }
 
       if length > lead.length {
-        next_length = length
-      } else if @may_paint(sketch) and @goal.may_darken(sketch) {
+        if @may_cover(sketch) { next_length = length }
+      } else if @may_finish(sketch) {
         // After a near match, the formula's other stages would be no better.
         position = @after_stage(path.position, stage) else break
         opening = if path.last is none { stage.rank } else { path.opening }
@@ -163,17 +169,11 @@ simd fn Search.follow(edit self, lead: Lead) {
   }
 }
 
-// Keeps a path as a lead, unless it can't be finished or another gets there at least as well.
+// Keeps a path as a lead, if it's worth it.
 fn Search.keep(edit self, path: Path, least_length: u8) {
-  position = path.position
-  if @is_stuck_on_a_factor(position) { return }
+  if not @is_worth_keeping(path) { return }
 
-  score = (path.length, path.opening)
-  key = Position { ..position, tray: position.tray.with_twins_in_order(@capacities) }
-  edit record = @records.get_or_insert(key, (u8.max_value(), 0))
-  if record <= score { return }
-  record = score
-
+  @record(path)
   lead = Lead { length: least_length, opening: path.opening, path: u32(@paths.size) }
   @paths.push(path)
   @leads.push(lead, (a, b) => a.is_before(b))
@@ -198,7 +198,7 @@ fn Search.after_stage(edit self, take position: Position, stage: Stage) -> Posit
 // Returns none if the move would be refused.
 fn Search.after(edit self, take position: Position, move: Move) -> Position? {
   if move is :paint(dish) {
-    stroke = only(try @shades.find(position.tray.tones[dish]))
+    stroke = only(try @shade_tones.find(position.tray.tones[dish]))
     if (position.unpainted & stroke) == 0 { return none }
     position.unpainted &= ~stroke
   }
@@ -210,34 +210,6 @@ fn Search.after(edit self, take position: Position, move: Move) -> Position? {
 fn Search.sketch(self, position: Position) -> Sketch {
   Sketch(position.tray, position.unpainted, tone => {
     darkness = @palette.darkness(tone)
-    (darkness, @goal.near(darkness))
+    (darkness, shades_near(@shades, darkness))
   })
-}
-
-// Returns false only if there's a stroke to paint, and no stage leads to one. Most paths end here.
-fn Search.may_paint(self, sketch: Sketch) -> Bool {
-  if sketch.unpainted == 0 or sketch.unmixed != sketch.unpainted { return true }
-
-  // Making a repertoire just for this would slow down the many searches that are short.
-  repertoire = @repertoires.if_made(sketch.spoons, sketch.ink_left) else return true
-  for stroke, shade in @goal.shades {
-    is_wanted = (sketch.unpainted & only(stroke)) != 0
-    if is_wanted and repertoire.may_make(shade, sketch.darknesses) { return true }
-  }
-
-  false
-}
-
-// Without fresh ink, dishes of 7/8 and 7/12 only ever make sevens, and never a 1/6.
-fn Search.is_stuck_on_a_factor(self, position: Position) -> Bool {
-  if position.tray.ink_left > 0 { return false }
-
-  var common = u8.max_value()
-  for tone in position.tray.tones { common &= @palette.lasting_factors(tone) }
-  for stroke, shade in @shades {
-    is_wanted = (position.unpainted & only(stroke)) != 0
-    if is_wanted and (common & ~@palette.lasting_factors(shade)) != 0 { return true }
-  }
-
-  false
 }
