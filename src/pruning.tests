@@ -9,10 +9,9 @@ fn least_ink(studio: Studio) -> Int? {
   var search = Search(studio)
   for ink in 0..=studio.ink_left() {
     search.start.tray.ink_left = u8(ink)
-    if search.may_finish(search.sketch(search.start))
-        and search.is_worth_keeping(Path { position: search.start }) {
-      return ink
-    }
+    sketch = search.sketch(search.start)
+    path = Path { position: search.start, estimate: sketch.least_moves() }
+    if search.may_finish(sketch) and search.is_worth_keeping(path) { return ink }
   }
 
   none

@@ -16,20 +16,27 @@ data Position { tray: Tray, unpainted: Strokes }
 // Some stages from the start.
 data Path {
   position: Position,
-  length: u8 = 0,
+  moves_made: u8 = 0,
+  estimate: u8,                // No way that begins like this has fewer moves in all.
   opening: u16 = 0,            // the first stage's rank
   last: (u32, Stage)? = none,  // the path that it adds to, and the stage that it adds
 }
 
-fn Path.score(self) -> (u8, u16) { (@length, @opening) }
+// Of two paths to the same position, the one with the lower score is the better.
+fn Path.score(self) -> (u8, u16) { (@moves_made, @opening) }
 
-// The stages after this path whose estimate of a way's length is at most `tried` have been seen to.
-// No way that begins with another can do better on length, and then on opening.
-data Lead { length: u8, opening: u16, path: u32, tried: u8 = 0 }
+// Estimates the path that this stage would make, given the sketch of what it leaves. Rounding may
+// give two sketches different views of a shade, so this also keeps an estimate from ever falling.
+inline fn Path.estimate_after(self, stage: Stage, sketch: Sketch) -> u8 {
+  max(@estimate, @moves_made + stage.size + sketch.least_moves())
+}
+
+// A path's turn to try the stages that would give it just this estimate.
+data Lead { estimate: u8, opening: u16, path: u32 }
 
 // Among equals, the newest lead is likely to be nearest to the end.
 fn Lead.is_before(self, other: Lead) -> Bool {
-  (@length, @opening, other.path) < (other.length, other.opening, @path)
+  (@estimate, @opening, other.path) < (other.estimate, other.opening, @path)
 }
 
 type Search {
@@ -43,7 +50,7 @@ type Search {
   repertoires: Repertoires,
   paths: List<Path> = [],
   leads: Heap<Lead> = Heap(),
-  records: Map<Position, (u8, u16)> = Map(),  // the best length and opening that reach each
+  records: Map<Position, (u8, u16)> = Map(),  // the best score of a path to each
 }
 
 // Returns the best short way that grinds no more than `ink`, or none if there isn't one. The best
@@ -52,9 +59,9 @@ type Search {
 pub fn best_short_way(studio: Studio, ink: Int) -> List<Move>? {
   require 0 <= ink <= studio.ink_left()
   require studio.dishes.size <= max_dishes and studio.strokes.size == max_strokes
-  require has_darkest_first(studio)
+  require are_shades_in_order_and_apart(studio)
 
-  // The less ink there is, the more the estimates rule out.
+  // The less ink there is, the more paths can be dropped.
   var search = Search(studio)
   for allowed in 0..=ink {
     if search.shortest_way(u8(allowed)) is some(way) { return way }
@@ -63,9 +70,9 @@ pub fn best_short_way(studio: Studio, ink: Int) -> List<Move>? {
   none
 }
 
-// The estimates count on shades that are paler than black, in this order, and far enough apart that
-// no darkness is near two of them.
-fn has_darkest_first(studio: Studio) -> Bool {
+// The search counts on shades that are paler than black, listed darkest first, and far enough apart
+// that no darkness is near two of them.
+fn are_shades_in_order_and_apart(studio: Studio) -> Bool {
   strengths = [Fraction.of(1)] + studio.strokes.map(stroke => stroke.shade.strength())
   for at in 1..strengths.size {
     if not strengths[at].plus(Fraction.of(1, 1000)).is_below(strengths[at - 1]) { return false }
@@ -122,7 +129,7 @@ fn Search.shortest_way(edit self, ink: u8) -> List<Move>? {
   sketch = @sketch(@start)
   if not @may_finish(sketch) { return none }
 
-  @keep(Path { position: @start }, sketch.least_moves())
+  @keep(Path { position: @start, estimate: sketch.least_moves() })
   while @leads.pop((a, b) => a.is_before(b)) is some(lead) {
     path = @paths[lead.path]
     if path.position.unpainted == 0 { return @moves_of(path) }
@@ -132,8 +139,8 @@ fn Search.shortest_way(edit self, ink: u8) -> List<Move>? {
   none
 }
 
-// Tries the stages that might make a way of the lead's length. The rest wait for a later lead,
-// since a way is often found before their turn.
+// Tries the stages that give the lead's estimate. Those that give a lower one have had their turn,
+// and those that give a higher one are put off, since a way is often found before theirs.
 simd fn Search.follow(edit self, lead: Lead) {
   path = @paths[lead.path]
   Position { tray, unpainted } = path.position
@@ -141,43 +148,53 @@ simd fn Search.follow(edit self, lead: Lead) {
   made = repertoire.darknesses(@sketch(path.position).darknesses)
   near = made.map(darkness => shades_near(@shades, darkness))
 
-  var next_length = u8.max_value()
+  var next_turn: u8? = none  // the lowest estimate of a stage that's put off
   for formula, stroke in near {
     if (stroke & unpainted) == 0 { continue }
 
     for stage in repertoire.stages[formula] {
       sketch = Sketch(stage.leaves, unpainted & ~stroke, left => (made[left], near[left]))
-      length = path.length + stage.size + sketch.least_moves()
-      if length <= lead.tried or length >= next_length { continue }
+      estimate = path.estimate_after(stage, sketch)
+      if estimate == lead.estimate {
+        if not @may_finish(sketch) { continue }
 
-      if length > lead.length {
-        if @may_cover(sketch) { next_length = length }
-      } else if @may_finish(sketch) {
-        // After a near match, the formula's other stages would be no better.
-        position = @after_stage(path.position, stage) else break
-        opening = if path.last is none { stage.rank } else { path.opening }
-        @keep(
-          Path { position, length: path.length + stage.size, opening, last: (lead.path, stage) },
-          length,
-        )
+        // If the formula makes only a near match, none of its stages can paint.
+        longer = @extended(lead, stage) else break
+        @keep(longer)
+      } else if estimate > lead.estimate and (next_turn is not some(turn) or estimate < turn) {
+        if @may_cover(sketch) { next_turn = estimate }
       }
     }
   }
 
-  if next_length < u8.max_value() {
-    @leads.push(Lead { ..lead, length: next_length, tried: lead.length }, (a, b) => a.is_before(b))
+  if next_turn is some(estimate) { @add_lead(Lead { ..lead, estimate }) }
+}
+
+// Returns the lead's path with this stage added, or none if the stroke would be only a near match.
+fn Search.extended(edit self, lead: Lead, stage: Stage) -> Path? {
+  path = @paths[lead.path]
+  var position = path.position
+  for choice in stage.choices[..stage.size] { position = try @after(position, @choices[choice]) }
+
+  Path {
+    position,
+    moves_made: path.moves_made + stage.size,
+    estimate: lead.estimate,
+    opening: if path.last is none { stage.rank } else { path.opening },
+    last: (lead.path, stage),
   }
 }
 
-// Keeps a path as a lead, if it's worth it.
-fn Search.keep(edit self, path: Path, least_length: u8) {
+// Keeps a path and gives it a turn, if it's worth it.
+fn Search.keep(edit self, path: Path) {
   if not @is_worth_keeping(path) { return }
 
   @record(path)
-  lead = Lead { length: least_length, opening: path.opening, path: u32(@paths.size) }
+  @add_lead(Lead { estimate: path.estimate, opening: path.opening, path: u32(@paths.size) })
   @paths.push(path)
-  @leads.push(lead, (a, b) => a.is_before(b))
 }
+
+fn Search.add_lead(edit self, lead: Lead) { @leads.push(lead, (a, b) => a.is_before(b)) }
 
 fn Search.moves_of(self, whole: Path) -> List<Move> {
   var moves = List<Move>(), path = whole
@@ -187,12 +204,6 @@ fn Search.moves_of(self, whole: Path) -> List<Move> {
   }
 
   moves.reversed()
-}
-
-// Returns none if the stroke would be only a near match.
-fn Search.after_stage(edit self, take position: Position, stage: Stage) -> Position? {
-  for choice in stage.choices[..stage.size] { position = try @after(position, @choices[choice]) }
-  position
 }
 
 // Returns none if the move would be refused.
