@@ -1,4 +1,18 @@
-// Decides what to advise from the player's own position.
+// Decides what to advise from the player's own position. Start here to follow how a nudge is found.
+//
+// A way is a list of moves that finishes the painting. It falls into stages, each of which is some
+// other moves and then a stroke, and it's short if no stage has more than three other moves.
+//
+//   nudge       chooses between the best short way and the rest of the recipe, checks its choice by
+//               the studio's rules, and works out what to undo. Only this file has proofs.
+//   search      finds the best short way. It adds a stage at a time to the most promising path.
+//   repertoire  gives the search all the stages that could come next, with a formula for each
+//               mixture, so that it can tell roughly what a stage makes without playing its moves.
+//   estimate    makes a sketch of that, in rounded numbers, and counts the moves that must remain.
+//   pruning     is the part of the search that drops hopeless paths, mostly from their sketches.
+//   tray        plays moves on a cheap copy of the dishes, both to list a repertoire's stages and
+//               to work out exactly the few that aren't dropped.
+//   palette     does the exact blending for that, and alone decides that a dish matches a shade.
 import ./commission { Commission, ink_spent, ink_spent_is_ground, replay }
 import ./notation { MoveCount }
 import ./search

@@ -1,6 +1,9 @@
 // All the reasons that the search has to drop a path. A reason that misses a hopeless path only
 // costs time, but one that drops a good path can lose the best way, and no proof would notice. So
 // give any new reason to one of the two functions below, which pruning.tests tries on real ways.
+//
+// Otherwise a stage goes untried only if it can't be played, since its mixture doesn't match a
+// shade, or if the repertoire has an earlier one that does just the same.
 part of search
 
 // Judges a path by the sketch of where it ends, before anything is worked out exactly. Returns

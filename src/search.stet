@@ -1,6 +1,6 @@
 // Finds the best short way to finish a painting, by an A* search that goes a stroke at a time.
 // There can be millions of stages to try, so each is sketched first, in rounded darknesses, and
-// only the few that look promising are worked out exactly.
+// only the few that look promising are worked out exactly. nudge.stet has a map of the modules.
 part pruning
 
 import ./estimate { Sketch, Strokes, max_strokes, only, shades_near }
