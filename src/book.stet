@@ -1,15 +1,16 @@
 // The commissions, by number. The first few were chosen by hand, and the rest are invented.
 import ./commission { Commission }
 import ./inventor
+import ./limits { DishSet }
 import ./notation
 import ./scene { Scene }
-import ./studio { Shade, Spoons }
+import ./studio { Shade }
 
 pub type Number = Int where it >= 1
 
-data Page { scene: Scene, capacities: List<Spoons>, shades: List<(Int, Int)>, recipe: Str }
+data Page { scene: Scene, capacities: DishSet, shades: List<(Int, Int)>, recipe: Str }
 
-// Each page needs a trick that the earlier ones didn't.
+// Each page needs a trick that the earlier ones didn't, and has to keep within limits.stet.
 const pages: List<Page> = [
   // Dilute what's left.
   Page {

@@ -1,4 +1,5 @@
 // A puzzle, together with the recipe that shows that it can be solved.
+import ./limits { max_ink }
 import ./scene { Scene }
 import ./studio {
   Brief, Move, Shade, Spoons, Studio, finishing_takes_more, refusal_is_final,
@@ -7,9 +8,6 @@ import ./studio {
 
 // The inkstick makes this much more than the recipe needs, so a wasteful painter may still finish.
 const spare_ink = 1
-
-// There's never enough to grind afresh for each of the five shades.
-const max_ink = 4
 
 pub type Commission {
   pub readonly scene: Scene,

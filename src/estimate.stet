@@ -1,10 +1,8 @@
 // Estimates the moves that finishing a painting takes, from rounded darknesses alone. An estimate
 // that's too low only costs time, but one that's too high can lose the best way.
+import ./limits { max_dishes, max_strokes }
 import ./palette { Darkness, Tone, rounding }
-import ./tray { Tray, max_dishes }
-
-// No commission has more.
-pub const max_strokes = 5
+import ./tray { Tray }
 
 // A bit for each stroke.
 pub type Strokes = u8

@@ -2,13 +2,14 @@
 // first and the puzzle is fitted to it.
 import random { Rng }
 import ./commission { Commission, completes }
+import ./limits { DishSet, max_parts }
 import ./scene { Scene }
-import ./studio { Brief, Move, Shade, Spoons, Studio }
+import ./studio { Brief, Move, Shade, Studio }
 
-const dish_sets: List<List<Spoons>> = [[3, 4], [3, 5], [4, 5], [2, 3, 4], [2, 3, 5], [3, 3, 4]]
+// Each set has to keep within limits.stet. Adding one would change the puzzles that players know.
+const dish_sets: List<DishSet> = [[3, 4], [3, 5], [4, 5], [2, 3, 4], [2, 3, 5], [3, 3, 4]]
 
-// These keep a puzzle within what a person can work out in their head.
-const max_parts = 20
+// With `max_parts`, this keeps a puzzle within what a person can work out in their head.
 const max_moves_per_shade = 4
 
 // A recipe that hardly pours makes a dull puzzle.

@@ -2,6 +2,7 @@
 // tones are equal only if their strengths are exactly equal, and each blend is worked out once.
 import big { Integer }
 import ./fraction { Fraction }
+import ./limits { max_parts }
 
 pub type Tone = u32
 
@@ -15,8 +16,19 @@ pub type Darkness = F32
 // Rounding puts no darkness out by this much, even after a stage's blends or in a sum of a dozen.
 pub const rounding: Darkness = 0.00001
 
-// A commission's shades have no larger ones in their numerators.
-const small_primes = [2, 3, 5, 7, 11, 13, 17, 19]
+// Those that can divide an invented shade's numerator. Each needs a bit in `lasting_factors`.
+const small_primes: PrimesInAByte = primes_below(max_parts)
+
+type PrimesInAByte = List<Int> where it.size <= 8
+
+fn primes_below(limit: Int) -> List<Int> {
+  var primes = List<Int>()
+  for number in 2..limit {
+    if primes.all(prime => number % prime != 0) { primes.push(number) }
+  }
+
+  primes
+}
 
 // Whatever numbers mixtures, and can tell what two of them make.
 pub trait Mixer {

@@ -25,6 +25,10 @@ test "blends stay exact to the palette's full depth" {
   expect tone == palette.tone_of(Fraction.of(1, spoons.pow(15)))
 }
 
+test "the palette watches each prime that an invented shade's numerator can have" {
+  expect small_primes == [2, 3, 5, 7, 11, 13, 17, 19]
+}
+
 test "a factor lasts only if it's larger than any dish" {
   capacity = each(4, 5)
   var palette = Palette([Fraction.of(5, 6), Fraction.of(7, 8)], capacity, 1)

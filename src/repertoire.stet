@@ -1,19 +1,22 @@
 // Lists all that can be done up to the next stroke. That depends only on how full the dishes are
 // and on the ink, so one list serves for whatever strengths they hold.
+import ./limits { max_capacity, max_dishes, max_ink }
 import ./notation
 import ./palette { Darkness, Mixer, Tone, rounding, water }
 import ./studio { Move }
-import ./tray { Tray, max_dishes }
+import ./tray { Tray }
 
 // A short way has at most this many other moves before each stroke.
 pub const max_other_moves = 3
 
-// No commission has more.
-const max_capacity = 5
-const max_ink = 4
+// Each blend divides by the spoonfuls in a dish, so a stage's blends all come out in whole shares.
+const all_shares = i32(least_multiple_of_all_to(max_capacity).pow(max_other_moves))
 
-// Each blend divides by at most 5 spoonfuls, so a stage's blends all come out in whole shares.
-const all_shares = 216_000  // 60 * 60 * 60
+fn least_multiple_of_all_to(last: Int) -> Int {
+  var multiple = 1
+  for factor in 2..=last { multiple *= factor / multiple.gcd(factor) }
+  multiple
+}
 
 // The lists of shares are filled out with water to a multiple of this, for vector instructions.
 const lanes = 16
@@ -212,6 +215,6 @@ FormulaBook is Mixer {
 
 fn mean(first: i32, first_spoons: u8, second: i32, second_spoons: u8) -> i32 {
   (total, spoons) = (first * first_spoons + second * second_spoons, first_spoons + second_spoons)
-  if total % spoons != 0 { panic("no dish holds more than 5 spoonfuls") }
+  if total % spoons != 0 { panic("no dish holds more than max_capacity") }
   total / spoons
 }

@@ -3,12 +3,13 @@
 // only the few that look promising are worked out exactly. nudge.stet has a map of the modules.
 part pruning
 
-import ./estimate { Sketch, Strokes, max_strokes, only, shades_near }
+import ./estimate { Sketch, Strokes, only, shades_near }
 import ./fraction { Fraction }
+import ./limits { max_dishes, max_strokes, min_shade_gap }
 import ./palette { Darkness, Palette, Tone, rounding }
 import ./repertoire { Repertoires, Stage, every_move, max_other_moves }
 import ./studio { Move, Studio }
-import ./tray { Tray, max_dishes }
+import ./tray { Tray }
 
 // All of a studio that matters to the rest of the game.
 data Position { tray: Tray, unpainted: Strokes }
@@ -75,7 +76,7 @@ pub fn best_short_way(studio: Studio, ink: Int) -> List<Move>? {
 fn are_shades_in_order_and_apart(studio: Studio) -> Bool {
   strengths = [Fraction.of(1)] + studio.strokes.map(stroke => stroke.shade.strength())
   for at in 1..strengths.size {
-    if not strengths[at].plus(Fraction.of(1, 1000)).is_below(strengths[at - 1]) { return false }
+    if not strengths[at].plus(min_shade_gap).is_below(strengths[at - 1]) { return false }
   }
 
   true

@@ -1,9 +1,7 @@
 // The dishes and the inkstick, in a form that's far cheaper to copy and compare than a studio.
+import ./limits { max_dishes }
 import ./palette { Mixer, Tone, black, water }
 import ./studio { Move }
-
-// No commission has more.
-pub const max_dishes = 3
 
 // An empty dish has the tone of water. This fits in 16 bytes, which makes it quick to hash.
 pub data Tray { tones: [Tone; max_dishes], spoons: [u8; max_dishes], ink_left: u8 }
