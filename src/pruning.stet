@@ -23,19 +23,19 @@ fn Search.is_worth_keeping(self, path: Path) -> Bool {
 // No n spoonfuls have more pigment than n of some level, together with all that there is above that
 // level. For the darkest n that's exact when the level is the nth's, so trying each spares a sort.
 inline fn Search.may_cover(self, sketch: Sketch) -> Bool {
-  levels = [sketch.darknesses[0], sketch.darknesses[1], sketch.darknesses[2], 0.0]
-  var above = [F32(0); 4]
-  for at in 0..4 { above[at] = F32(sketch.ink_left) * (1.0 - levels[at]) }
+  var levels = [Darkness(0); level_count], above = [F32(0); level_count]
+  for dish in 0..max_dishes { levels[dish] = sketch.darknesses[dish] }
+  for at in 0..level_count { above[at] = F32(sketch.ink_left) * (1.0 - levels[at]) }
   for dish in 0..max_dishes {
     (spoons, darkness) = (F32(sketch.spoons[dish]), sketch.darknesses[dish])
-    for at in 0..4 {
+    for at in 0..level_count {
       above[at] += spoons * if darkness > levels[at] { darkness - levels[at] } else { 0.0 }
     }
   }
 
   needed = @needs[(Int(sketch.unpainted) << max_strokes) + sketch.unmixed]
   var is_short = [u32(0); 8], any_short: u32 = 0
-  for at in 0..4 {
+  for at in 0..level_count {
     for n in 0..8 {
       is_short[n] |= if counts[n] * levels[at] + above[at] < needed[n] { 1 } else { 0 }
     }
@@ -44,6 +44,9 @@ inline fn Search.may_cover(self, sketch: Sketch) -> Bool {
   for n in 0..8 { any_short |= is_short[n] }
   any_short == 0
 }
+
+// There's a level for each dish, and one for water.
+const level_count = max_dishes + 1
 
 // A vector has room for this many, though `may_cover` needs at most six spoonfuls.
 const counts: [F32; 8] = [1.0, 2.0, 3.0, 4.0, 5.0, 6.0, 7.0, 8.0]
@@ -98,7 +101,8 @@ fn Search.may_paint(self, sketch: Sketch) -> Bool {
 // Mixing a shade brings a paler spoonful up to it. The best that one can do is to start as the
 // darkest of those, and to meet each darker one in turn, one to one and palest first.
 fn Search.may_reach(self, sketch: Sketch) -> Bool {
-  var dishes = [0, 1, 2]
+  var dishes = [0; max_dishes]
+  for dish in 0..max_dishes { dishes[dish] = dish }
   dishes.sort_by(dish => sketch.darknesses[dish])
   for stroke, shade in @shades {
     if (sketch.unmixed & only(stroke)) == 0 { continue }

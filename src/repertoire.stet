@@ -1,5 +1,6 @@
 // Lists all that can be done up to the next stroke. That depends only on how full the dishes are
 // and on the ink, so one list serves for whatever strengths they hold.
+import arrays
 import ./limits { max_capacity, max_dishes, max_ink }
 import ./notation
 import ./palette { Darkness, Mixer, Tone, rounding, water }
@@ -127,15 +128,12 @@ fn Repertoire.new(
   }
 
   stages.grow_to(book.formulas.size, [])
-  Repertoire {
-    of_black: book.column(formula => formula.of_black),
-    of_dish: [
-      book.column(formula => formula.of_dish[0]),
-      book.column(formula => formula.of_dish[1]),
-      book.column(formula => formula.of_dish[2]),
-    ],
-    stages,
+  var of_dish = [List<F32>(); max_dishes]
+  for dish in 0..max_dishes {
+    of_dish[dish] = book.column(formula => formula.of_dish[dish])
   }
+
+  Repertoire { of_black: book.column(formula => formula.of_black), of_dish, stages }
 }
 
 // What each formula makes of dishes with these darknesses.
@@ -152,12 +150,13 @@ pub simd fn Repertoire.darknesses(self, held: [Darkness; max_dishes]) -> List<Da
 // Returns false only if no stage makes this shade of dishes with these darknesses.
 pub simd fn Repertoire.may_make(self, shade: Darkness, held: [Darkness; max_dishes]) -> Bool {
   size = @of_black.size
-  (of_a, of_b, of_c) = (@of_dish[0][..size], @of_dish[1][..size], @of_dish[2][..size])
+  of_dish = arrays.map(@of_dish, shares => shares[..size])
   var nearest = [Darkness(1); lanes], at: Size = 0
   while at + lanes <= size {
     for lane in 0..lanes {
       n = at + lane
-      made = @of_black[n] + of_a[n] * held[0] + of_b[n] * held[1] + of_c[n] * held[2]
+      var made = @of_black[n]
+      for dish in 0..max_dishes { made += of_dish[dish][n] * held[dish] }
       miss = (made - shade).abs()
       nearest[lane] = if miss < nearest[lane] { miss } else { nearest[lane] }
     }
