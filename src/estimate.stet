@@ -1,7 +1,7 @@
 // Estimates the moves that finishing a painting takes, from rounded darknesses alone. An estimate
 // that's too low only costs time, but one that's too high can lose the best way.
 import ./limits { max_dishes, max_strokes }
-import ./palette { Darkness, Tone, rounding }
+import ./palette { Darkness, rounding }
 import ./tray { Tray }
 
 // A bit for each stroke.
@@ -18,15 +18,15 @@ pub data Sketch {
   unmixed: Strokes,  // those unpainted shades that no dish can be holding
 }
 
-// `glimpse` gives a tone's darkness, and the shades that it may match.
-pub inline fn Sketch.new(
-  tray: Tray,
+// `glimpse` gives a mixture's darkness, and the shades that it may match.
+pub inline fn Sketch.new<Mixture: Plain>(
+  tray: Tray<Mixture>,
   unpainted: Strokes,
-  glimpse: fn(Tone) -> (Darkness, Strokes),
+  glimpse: fn(Mixture) -> (Darkness, Strokes),
 ) -> Sketch {
   var darknesses = [Darkness(0); max_dishes], unmixed = unpainted
-  for dish, tone in tray.tones {
-    (darkness, near) = glimpse(tone)
+  for dish, mixture in tray.mixtures {
+    (darkness, near) = glimpse(mixture)
     darknesses[dish] = darkness
     unmixed &= ~near
   }

@@ -163,7 +163,7 @@ fn Search.is_stuck_on_a_factor(self, position: Position) -> Bool {
   if position.tray.ink_left > 0 { return false }
 
   var common = u8.max_value()
-  for tone in position.tray.tones { common &= @palette.lasting_factors(tone) }
+  for tone in position.tray.mixtures { common &= @palette.lasting_factors(tone) }
   for stroke, shade in @shade_tones {
     is_wanted = (position.unpainted & only(stroke)) != 0
     if is_wanted and (common & ~@palette.lasting_factors(shade)) != 0 { return true }

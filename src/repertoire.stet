@@ -3,9 +3,9 @@
 import arrays
 import ./limits { max_capacity, max_dishes, max_ink }
 import ./notation
-import ./palette { Darkness, Mixer, Tone, rounding, water }
+import ./palette { Darkness, rounding }
 import ./studio { Move }
-import ./tray { Tray }
+import ./tray { Mixer, Tray }
 
 // A short way has at most this many other moves before each stroke.
 pub const max_other_moves = 3
@@ -26,15 +26,21 @@ const lanes = 16
 // water.
 data Formula { of_black: i32, of_dish: [i32; max_dishes] }
 
+// A formula, by its position in a repertoire's lists.
+pub type FormulaId = distinct u32
+
+const all_water: FormulaId = 0
+const all_black: FormulaId = 1
+
 // Some other moves, and then a stroke.
 pub data Stage {
   size: u8 = 0,
   choices: [u8; max_other_moves + 1] = [0; max_other_moves + 1],  // positions in `every_move`
   rank: u16 = 0,  // lower for the shorter of two stages, or else for the earlier in the alphabet
-  leaves: Tray,  // whose tones are positions in the repertoire's formulas
+  leaves: Tray<FormulaId>,
 }
 
-// Each list has an item for each formula, by number. Of stages that do just the same, only the
+// Each list has an item for each formula. Of stages that do just the same, only the
 // first is kept.
 pub type Repertoire {
   of_black: List<F32>,
@@ -98,42 +104,42 @@ fn Repertoire.new(
   capacities: [Int],
   choices: [Move],
 ) -> Repertoire {
-  var book = FormulaBook(), start = Tray { tones: [water; max_dishes], spoons, ink_left }
+  var mixer = FormulaMixer(), start = Tray { mixtures: [all_water; max_dishes], spoons, ink_left }
   for dish, held in spoons {
-    if held > 0 { start.tones[dish] = book.all_from(dish) }
+    if held > 0 { start.mixtures[dish] = mixer.all_from(dish) }
   }
 
   // Going breadth first, and through the choices in order, meets the stages in order of rank.
   var begun: List<Stage> = [Stage { leaves: start }], seen = Set.of([start])
-  var stages = List<List<Stage>>(), outcomes = Set<(Tone, Tray)>(), at = 0
+  var stages = List<List<Stage>>(), outcomes = Set<(FormulaId, Tray<FormulaId>)>(), at = 0
   while at < begun.size {
     so_far = begun[at]
     at += 1
     for choice, move in choices {
       if so_far.size == max_other_moves and move is not :paint(_) { continue }
 
-      leaves = so_far.leaves.after(move, capacities, edit book) else continue
+      leaves = so_far.leaves.after(move, capacities, edit mixer) else continue
       var stage = Stage { ..so_far, size: so_far.size + 1, leaves }
       stage.choices[so_far.size] = u8(choice)
       if move is :paint(dish) {
-        painted = so_far.leaves.tones[dish]
+        painted = so_far.leaves.mixtures[dish]
         if not outcomes.add((painted, leaves)) { continue }
 
-        stages.grow_to(book.formulas.size, [])
-        stages[painted].push(Stage { ..stage, rank: u16(outcomes.size) })
+        stages.grow_to(mixer.formulas.size, [])
+        stages[Int(painted)].push(Stage { ..stage, rank: u16(outcomes.size) })
       } else if seen.add(leaves) {
         begun.push(stage)
       }
     }
   }
 
-  stages.grow_to(book.formulas.size, [])
+  stages.grow_to(mixer.formulas.size, [])
   var of_dish = [List<F32>(); max_dishes]
   for dish in 0..max_dishes {
-    of_dish[dish] = book.column(formula => formula.of_dish[dish])
+    of_dish[dish] = mixer.column(formula => formula.of_dish[dish])
   }
 
-  Repertoire { of_black: book.column(formula => formula.of_black), of_dish, stages }
+  Repertoire { of_black: mixer.column(formula => formula.of_black), of_dish, stages }
 }
 
 // What each formula makes of dishes with these darknesses.
@@ -173,42 +179,51 @@ pub simd fn Repertoire.may_make(self, shade: Darkness, held: [Darkness; max_dish
 }
 
 // Numbers formulas as a palette numbers strengths, with water and black first.
-type FormulaBook { formulas: Set<Formula> }
+type FormulaMixer { formulas: Set<Formula> }
 
-fn FormulaBook.new() -> FormulaBook {
+fn FormulaMixer.new() -> FormulaMixer {
   clear = Formula { of_black: 0, of_dish: [0; max_dishes] }
-  FormulaBook { formulas: Set.of([clear, Formula { ..clear, of_black: all_shares }]) }
+  FormulaMixer { formulas: Set.of([clear, Formula { ..clear, of_black: all_shares }]) }
 }
 
-fn FormulaBook.all_from(edit self, dish: Size) -> Tone {
-  var formula = copy @formulas.key_at(water)
+fn FormulaMixer.all_from(edit self, dish: Size) -> FormulaId {
+  var formula = copy @formulas.key_at(Int(all_water))
   formula.of_dish[dish] = all_shares
-  @tone_of(formula)
+  @id_of(formula)
 }
 
-fn FormulaBook.column(self, shares: fn(Formula) -> i32) -> List<F32> {
+fn FormulaMixer.column(self, shares: fn(Formula) -> i32) -> List<F32> {
   var column = @formulas.map(formula => F32(shares(formula)) / F32(all_shares))
   column.grow_to(column.size.round_up(lanes), 0.0)
   column
 }
 
-fn FormulaBook.tone_of(edit self, formula: Formula) -> Tone {
-  if @formulas.position(formula) is some(known) { return Tone(known) }
+fn FormulaMixer.id_of(edit self, formula: Formula) -> FormulaId {
+  if @formulas.position(formula) is some(known) { return FormulaId(known) }
   @formulas.put(formula)
-  Tone(@formulas.size - 1)
+  FormulaId(@formulas.size - 1)
 }
 
-FormulaBook is Mixer {
-  fn blend(edit self, first: Tone, first_spoons: u8, second: Tone, second_spoons: u8) -> Tone {
+FormulaMixer is Mixer<FormulaId> {
+  water = all_water
+  black = all_black
+
+  fn blend(
+    edit self,
+    first: FormulaId,
+    first_spoons: u8,
+    second: FormulaId,
+    second_spoons: u8,
+  ) -> FormulaId {
     if first_spoons == 0 or first == second { return second }
 
-    (a, b) = (@formulas.key_at(first), @formulas.key_at(second))
+    (a, b) = (@formulas.key_at(Int(first)), @formulas.key_at(Int(second)))
     var blend = Formula { ..a, of_black: mean(a.of_black, first_spoons, b.of_black, second_spoons) }
     for dish in 0..max_dishes {
       blend.of_dish[dish] = mean(a.of_dish[dish], first_spoons, b.of_dish[dish], second_spoons)
     }
 
-    @tone_of(blend)
+    @id_of(blend)
   }
 }
 

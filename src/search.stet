@@ -6,13 +6,13 @@ part pruning
 import ./estimate { Sketch, Strokes, only, shades_near }
 import ./fraction { Fraction }
 import ./limits { max_dishes, max_strokes, min_shade_gap }
-import ./palette { Darkness, Palette, Tone, rounding }
+import ./palette { Darkness, Palette, Tone, rounding, water }
 import ./repertoire { Repertoires, Stage, every_move, max_other_moves }
 import ./studio { Move, Studio }
 import ./tray { Tray }
 
 // All of a studio that matters to the rest of the game.
-data Position { tray: Tray, unpainted: Strokes }
+data Position { tray: Tray<Tone>, unpainted: Strokes }
 
 // Some stages from the start.
 data Path {
@@ -87,24 +87,24 @@ fn Search.new(studio: Studio) -> Search {
   strengths = studio.dishes.map(dish => studio.strength(dish) else Fraction.of(0))
   wanted = studio.strokes.map(stroke => stroke.shade.strength())
   largest = capacities.max() else panic("there's always a dish")
-  var tones = Palette(strengths + wanted, largest, max_other_moves * max_strokes)
+  var palette = Palette(strengths + wanted, largest, max_other_moves * max_strokes)
 
   var tray = Tray {
-    tones: [palette.water; max_dishes],
+    mixtures: [water; max_dishes],
     spoons: [0; max_dishes],
     ink_left: u8(studio.ink_left()),
   }
 
   for at, dish in studio.dishes {
-    tray.tones[at] = tones.tone_of(strengths[at])
+    tray.mixtures[at] = palette.tone_of(strengths[at])
     tray.spoons[at] = u8(dish.spoons)
   }
 
-  var shade_tones = [palette.water; max_strokes], shades = [Darkness(0); max_strokes]
+  var shade_tones = [water; max_strokes], shades = [Darkness(0); max_strokes]
   var unpainted: Strokes = 0
   for at, stroke in studio.strokes {
-    shade_tones[at] = tones.tone_of(wanted[at])
-    shades[at] = tones.darkness(shade_tones[at])
+    shade_tones[at] = palette.tone_of(wanted[at])
+    shades[at] = palette.darkness(shade_tones[at])
     if not stroke.is_painted { unpainted |= only(at) }
   }
 
@@ -115,7 +115,7 @@ fn Search.new(studio: Studio) -> Search {
     shade_tones,
     needs: every_need(shades),
     choices: every_move(capacities),
-    palette: tones,
+    palette,
     repertoires: Repertoires(capacities),
   }
 }
@@ -154,7 +154,7 @@ simd fn Search.follow(edit self, lead: Lead) {
     if (stroke & unpainted) == 0 { continue }
 
     for stage in repertoire.stages[formula] {
-      sketch = Sketch(stage.leaves, unpainted & ~stroke, left => (made[left], near[left]))
+      sketch = Sketch(stage.leaves, unpainted & ~stroke, left => (made[Int(left)], near[Int(left)]))
       estimate = path.estimate_after(stage, sketch)
       if estimate == lead.estimate {
         if not @may_finish(sketch) { continue }
@@ -210,7 +210,7 @@ fn Search.moves_of(self, whole: Path) -> List<Move> {
 // Returns none if the move would be refused.
 fn Search.after(edit self, take position: Position, move: Move) -> Position? {
   if move is :paint(dish) {
-    stroke = only(try @shade_tones.find(position.tray.tones[dish]))
+    stroke = only(try @shade_tones.find(position.tray.mixtures[dish]))
     if (position.unpainted & stroke) == 0 { return none }
     position.unpainted &= ~stroke
   }

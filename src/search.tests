@@ -62,7 +62,7 @@ test "a search's moves do just what the studio's do" (picks: List<u8>) {
 
     for at, dish in studio.dishes {
       tone = search.palette.tone_of(studio.strength(dish) else Fraction.of(0))
-      expect position.tray.tones[at] == tone and position.tray.spoons[at] == dish.spoons
+      expect position.tray.mixtures[at] == tone and position.tray.spoons[at] == dish.spoons
     }
   }
 }
