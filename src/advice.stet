@@ -7,15 +7,15 @@ import ./studio { Dish, Move, Shade, Studio, too_little_is_a_dead_end, too_pale_
 import ./view
 
 // The part of a recipe or a way that ends by painting one stroke.
-data Stage { stroke: Size, moves: List<Move> }
+data Leg { stroke: Size, moves: List<Move> }
 
-fn stages(take studio: Studio, way: [Move]) -> List<Stage> {
-  var found = List<Stage>(), moves = List<Move>()
+fn legs_of(take studio: Studio, way: [Move]) -> List<Leg> {
+  var found = List<Leg>(), moves = List<Move>()
   for move in way {
     moves.push(move)
     if move is :paint(dish) {
       stroke = studio.stroke_for(dish) else panic("every recipe and way was checked")
-      found.push(Stage { stroke, moves: replace(edit moves, []) })
+      found.push(Leg { stroke, moves: replace(edit moves, []) })
     }
 
     studio.apply(move) catch _ { panic("every recipe and way was checked") }
@@ -24,12 +24,12 @@ fn stages(take studio: Studio, way: [Move]) -> List<Stage> {
   found
 }
 
-// Gives the recipe's order, and its moves for the first `stages_shown` strokes.
-pub fn outline(commission: Commission, stages_shown: Int) -> List<Text> {
+// Gives the recipe's order, and its moves for the first `legs_shown` strokes.
+pub fn outline(commission: Commission, legs_shown: Int) -> List<Text> {
   var rows = List<(Text, Text)>()
-  for at, stage in stages(Studio(commission.brief), commission.recipe) {
-    moves = if at < stages_shown { notation.write_moves(stage.moves) } else { "..." }
-    rows.push((view.stroke_name(commission, stage.stroke), moves))
+  for at, leg in legs_of(Studio(commission.brief), commission.recipe) {
+    moves = if at < legs_shown { notation.write_moves(leg.moves) } else { "..." }
+    rows.push((view.stroke_name(commission, leg.stroke), moves))
   }
 
   width = rows.map(((name, _)) => name.size).max() else panic("there's always a stroke")
@@ -53,7 +53,7 @@ pub fn word_nudge(
 }
 
 fn aim(commission: Commission, studio: Studio, way: [Move], with_moves: Bool) -> List<Text> {
-  first = stages(studio, way)[0]
+  first = legs_of(studio, way)[0]
   name = view.stroke_name(commission, first.stroke)
   goal = "Aim for the {name}. You can finish in {way.size.with_noun("move")}."
   if with_moves { [goal, "Try: {notation.write_moves(first.moves)}"] } else { [goal] }

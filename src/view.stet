@@ -40,7 +40,7 @@ pub fn stroke_name(commission: Commission, stroke: Size) -> Text {
 
 fn drawing(studio: Studio, dish: Dish) -> Text {
   liquid = if studio.strength(dish) is some(strength) {
-    tone(strength).repeat(dish.spoons)
+    mark_for(strength).repeat(dish.spoons)
   } else {
     ""
   }
@@ -48,7 +48,7 @@ fn drawing(studio: Studio, dish: Dish) -> Text {
   "[{liquid}{" ".repeat(dish.room())}]"
 }
 
-fn tone(strength: Fraction) -> Str {
+fn mark_for(strength: Fraction) -> Str {
   if strength == Fraction.of(0) { return "~" }
   if strength.is_below(Fraction.of(1, 4)) { return "░" }
   if strength.is_below(Fraction.of(1, 2)) { return "▒" }
