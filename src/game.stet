@@ -2,7 +2,7 @@
 import ./advice
 import ./book
 import ./commission { Commission, replay }
-import ./notation { Command, MoveCount, Retreat, Sequel }
+import ./notation { Chain, Command, Retreat }
 import ./nudge
 import ./studio { Move, Studio, moves_join, refusal_is_final }
 import ./view
@@ -81,28 +81,28 @@ pub fn Game.respond(edit self, line: Str) -> Reply {
   claim (result is :quit) == (notation.parse_command(line) is :quit)
 
   // An undo or restart is never dropped in silence, whatever is wrong with the rest of its line.
-  claim if notation.parse_command(line) is :back_and_on(retreat, sequel)
-      and (old self).drops(retreat, sequel) {
+  claim if notation.parse_command(line) is :back_and_on(retreat, chain)
+      and (old self).drops(retreat, chain) {
     result is :show(lines) and owns_up(lines)
   }
 
-  :show(match notation.parse_command(line) {
+  lines: List<Text> = match notation.parse_command(line) {
     :quit => return :quit
     :help => help
     :look => @look()
-    :undo(count) => @undo(count) catch refused { refused.explanation }
-    :restart => @restart()
     :nudge => @nudge()
     :hint => @hint()
     :recipe => advice.outline(@commission, @studio.strokes.size)
     :next => @open(@number.checked_add(1))
     :play(number) => @open(number)
-    :moves(moves) => @make_moves(moves) catch refused { refused.explanation }
-    :back_and_on(retreat, sequel) => @go_back_and_on(retreat, sequel) catch refused {
-      refused.explanation
-    }
-    :misspelled(misspelling) => [misspelling.advice]
-  })
+    :back(retreat) => @go_back_and_show(retreat)
+    :on(chain) => @go_on(chain)
+    :back_and_on(retreat, chain) => @go_back_and_on(retreat, chain)
+  } catch refused {
+    refused.explanation
+  }
+
+  :show(lines)
 }
 
 pub fn Game.look(self) -> List<Text> {
@@ -138,12 +138,26 @@ fn Game.open(edit self, wanted: Int?) -> List<Text> {
   @look()
 }
 
-fn Game.undo(edit self, count: MoveCount) -> List<Text> {
-  report = @take_back(count)
-  [report, ""] + @status()
+// Takes the moves back, and returns one line that says so.
+fn Game.go_back(edit self, retreat: Retreat) -> Text {
+  claim succeeds == ((old self).moves_kept(retreat) >= 0)
+  claim if succeeds {
+    @has_moves(old self, (old @moves)[..(old self).moves_kept(retreat)])
+  } else {
+    identical(self, old self)
+  }
+
+  taken_back = @moves.split_off(@moves.size - @count_to_take_back(retreat))
+  @studio = replay(@commission.brief, @moves) catch _ { panic("these moves were allowed before") }
+  @has_asked_here = false
+  match retreat {
+    :undo(_) => "You take back: {notation.write_moves(taken_back)}"
+    :restart => "You start again."
+  }
 }
 
-fn Game.take_back(edit self, count: MoveCount) -> Text {
+fn Game.count_to_take_back(self, retreat: Retreat) -> Int {
+  :undo(count) = retreat else return @moves.size
   if @moves.is_empty() {
     fail RefusedLine { explanation: ["There's no move to take back."] }
   }
@@ -152,46 +166,34 @@ fn Game.take_back(edit self, count: MoveCount) -> Text {
     fail RefusedLine { explanation: ["You haven't made that many moves."] }
   }
 
-  taken_back = @moves.split_off(@moves.size - count)
-  @studio = replay(@commission.brief, @moves) catch _ { panic("these moves were allowed before") }
-  @has_asked_here = false
-  "You take back: {notation.write_moves(taken_back)}"
+  count
 }
 
-fn Game.restart(edit self) -> List<Text> {
-  @start_again()
-  @look()
-}
-
-fn Game.start_again(edit self) {
-  @moves.clear()
-  @studio = Studio(@commission.brief)
-  @has_asked_here = false
+// With no moves after it to show the table, a retreat shows it itself.
+fn Game.go_back_and_show(edit self, retreat: Retreat) -> List<Text> {
+  report = @go_back(retreat)
+  match retreat {
+    :undo(_) => [report, ""] + @status()
+    :restart => @look()
+  }
 }
 
 // A refused line has to cost nothing, and there's no redo. So this works on a copy, and keeps it
 // only if the moves are made too.
-fn Game.go_back_and_on(edit self, retreat: Retreat, sequel: Sequel) -> List<Text> {
-  claim succeeds == (sequel is :moves(moves) and (old self).goes_on_after(retreat, moves))
+fn Game.go_back_and_on(edit self, retreat: Retreat, chain: Chain) -> List<Text> {
+  claim succeeds == (chain is :moves(moves) and (old self).goes_on_after(retreat, moves))
   claim if fails { identical(self, old self) }
   claim if fails RefusedLine { explanation } and (old self).moves_kept(retreat) >= 0 {
     owns_up(explanation)
   }
 
-  claim if succeeds and sequel is :moves(moves) {
+  claim if succeeds and chain is :moves(moves) {
     @has_moves(old self, (old @moves)[..(old self).moves_kept(retreat)] + moves)
   }
 
   var trial = self
-  report: Text = match retreat {
-    :undo(count) => trial.take_back(count)
-    :restart => {
-      trial.start_again()
-      "You start again."
-    }
-  }
-
-  reply = trial.go_on(sequel) catch refused {
+  report = trial.go_back(retreat)
+  reply = trial.go_on(chain) catch refused {
     fail RefusedLine { explanation: refused.explanation + ["Nothing was taken back."] }
   }
 
@@ -199,8 +201,8 @@ fn Game.go_back_and_on(edit self, retreat: Retreat, sequel: Sequel) -> List<Text
   [report, ""] + reply
 }
 
-fn Game.go_on(edit self, sequel: Sequel) -> List<Text> {
-  match sequel {
+fn Game.go_on(edit self, chain: Chain) -> List<Text> {
+  match chain {
     :moves(moves) => @make_moves(moves)
     :misspelled(misspelling) => fail RefusedLine { explanation: [misspelling.advice] }
   }
@@ -268,10 +270,10 @@ fn refusal_of(moves: [Move], at: Size, reason: Str) -> RefusedLine {
 // This is the game that a command should leave.
 spec fn Game.follows(self, before: Game, command: Command) -> Bool {
   match command {
-    :moves(moves) if accepts(before.studio, moves) => @has_moves(before, before.moves + moves)
-    :undo(count) if count <= before.moves.size =>
+    :on(:moves(moves)) if accepts(before.studio, moves) => @has_moves(before, before.moves + moves)
+    :back(:undo(count)) if count <= before.moves.size =>
       @has_moves(before, before.moves[..before.moves.size - count])
-    :restart => @has_moves(before, [])
+    :back(:restart) => @has_moves(before, [])
     :back_and_on(retreat, :moves(moves)) if before.goes_on_after(retreat, moves) =>
       @has_moves(before, before.moves[..before.moves_kept(retreat)] + moves)
     :nudge => identical(self, Game {
@@ -307,8 +309,8 @@ spec fn Game.goes_on_after(self, retreat: Retreat, moves: [Move]) -> Bool {
 }
 
 // The undo or restart could be done alone, but isn't, because of what follows its comma.
-spec fn Game.drops(self, retreat: Retreat, sequel: Sequel) -> Bool {
-  @moves_kept(retreat) >= 0 and not (sequel is :moves(moves) and @goes_on_after(retreat, moves))
+spec fn Game.drops(self, retreat: Retreat, chain: Chain) -> Bool {
+  @moves_kept(retreat) >= 0 and not (chain is :moves(moves) and @goes_on_after(retreat, moves))
 }
 
 spec fn owns_up(reply: [Text]) -> Bool { reply.last() == "Nothing was taken back." }

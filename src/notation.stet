@@ -17,76 +17,77 @@ pub table Misspelling | advice: Str {
 
 pub type MoveCount = Int where it >= 1
 
-// The two halves of a line such as "undo 2, water A".
+// A line that's played has one or both of these halves, as in "undo 2, water A".
 pub type Retreat = undo(MoveCount) | restart
-pub type Sequel = moves(List<Move>) | misspelled(Misspelling)
+pub type Chain = moves(List<Move>) | misspelled(Misspelling)
 
 pub type Command =
   | quit
   | help
   | look
-  | undo(MoveCount)
-  | restart
   | nudge
   | hint
   | recipe
   | next
   | play(Int?)  // none if there isn't just one number
-  | moves(List<Move>)
-  | back_and_on(Retreat, Sequel)
-  | misspelled(Misspelling)
+  | back(Retreat)
+  | on(Chain)  // Any line that's no other command is a misspelled chain.
+  | back_and_on(Retreat, Chain)
 
 pub fn parse_command(line: Str) -> Command {
   lowered = line.lower_ascii()
-  (first, some(rest)) = lowered.cut(',') else return parse_simple_command(lowered)
-  match parse_simple_command(first) {
-    :undo(count) => :back_and_on(:undo(count), parse_sequel(rest))
-    :restart => :back_and_on(:restart, parse_sequel(rest))
-    :misspelled(:bad_undo) => :misspelled(:bad_undo)
-    else => parse_simple_command(lowered)
-  }
-}
-
-// Reads one command, or a chain of moves, in lower case.
-fn parse_simple_command(line: Str) -> Command {
-  match line.words().list() {
+  match lowered.words().list() {
     ["quit" | "q" | "exit"] => :quit
     ["help" | "?"] => :help
     [] | ["look" | "l"] => :look
-    ["undo" | "u"] => :undo(1)
-    ["undo" | "u", word] if parse_count(word) is some(count) => :undo(count)
-    ["undo" | "u", ..] => :misspelled(:bad_undo)
-    ["restart"] => :restart
     ["nudge"] => :nudge
     ["hint"] => :hint
     ["recipe"] => :recipe
     ["next" | "n"] => :next
     ["play", number] => :play(number.to_int())
     ["play", ..] => :play(none)
-    else => :moves(parse_moves(line) catch misspelling { return :misspelled(misspelling) })
+    else => parse_halves(lowered)
   }
 }
 
-fn parse_sequel(rest: Str) -> Sequel {
-  :moves(parse_later_moves(rest) catch misspelling { return :misspelled(misspelling) })
+// Reads a line that should be only moves, such as a recipe.
+pub fn parse_moves(line: Str) -> List<Move> {
+  :on(chain) = parse_command(line) else fail Misspelling.unknown_verb
+  match chain {
+    :moves(moves) => moves
+    :misspelled(misspelling) => fail misspelling
+  }
+}
+
+// Reads a retreat, a chain or both. From here on, all text is in lower case.
+fn parse_halves(line: Str) -> Command {
+  (first, rest) = line.cut(',')
+  found = parse_retreat(first) catch misspelling { return :on(:misspelled(misspelling)) }
+  retreat = found else return :on(parse_chain(line))
+  if rest is some(chain) { :back_and_on(retreat, parse_chain(chain)) } else { :back(retreat) }
+}
+
+// Returns none if this doesn't begin with the word for an undo or a restart.
+fn parse_retreat(part: Str) -> Retreat? {
+  match part.words().list() {
+    ["undo" | "u"] => :undo(1)
+    ["undo" | "u", word] if parse_count(word) is some(count) => :undo(count)
+    ["undo" | "u", ..] => fail Misspelling.bad_undo
+    ["restart"] => :restart
+    ["restart", ..] => fail Misspelling.unknown_verb
+    else => none
+  }
 }
 
 // A number that's too large to hold is still a count, and more moves than any game has.
 fn parse_count(word: Str) -> MoveCount? { MoveCount.of(try word.parse_size_clamped()) }
 
-pub fn parse_moves(line: Str) -> List<Move> {
-  lowered = line.lower_ascii()
-  (first, rest) = lowered.cut(',')
-  moves: List<Move> = [parse_move(first.words().list())]
-  if rest is some(later) { moves + parse_later_moves(later) } else { moves }
-}
+fn parse_chain(text: Str) -> Chain {
+  moves = text.split(',').map(part => parse_move(part.words().list())) catch misspelling {
+    return :misspelled(misspelling)
+  }
 
-// Reads what follows a line's first comma, in lower case.
-fn parse_later_moves(rest: Str) -> List<Move> {
-  rest.split(',').map(part => match part.words().list() {
-    ["undo" | "u" | "restart", ..] => fail Misspelling.late_undo
-    words => parse_move(words)
-  })
+  :moves(moves)
 }
 
 fn parse_move(words: [Str]) -> Move {
@@ -107,6 +108,7 @@ fn parse_move(words: [Str]) -> Move {
     ["discard" | "d", dish] => :discard(parse_dish(dish), none)
     ["discard" | "d", dish, amount] => :discard(parse_dish(dish), parse_amount(amount))
     ["discard" | "d", ..] => fail Misspelling.bad_discard
+    ["undo" | "u" | "restart", ..] => fail Misspelling.late_undo
     else => fail Misspelling.unknown_verb
   }
 }

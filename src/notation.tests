@@ -15,29 +15,29 @@ test "each command, in each of its spellings" {
   expect parse_command(each("quit", "q", "exit", " QUIT ")) == :quit
   expect parse_command(each("help", "?")) == :help
   expect parse_command(each("look", "L", "", " \t")) == :look
-  expect parse_command(each("Undo", "u", "undo 1")) == :undo(1)
-  expect parse_command(each("undo 12", "U  012")) == :undo(12)
-  expect parse_command("restart") == :restart
+  expect parse_command(each("Undo", "u", "undo 1")) == :back(:undo(1))
+  expect parse_command(each("undo 12", "U  012")) == :back(:undo(12))
+  expect parse_command("restart") == :back(:restart)
   expect parse_command(each("nudge", "NUDGE")) == :nudge
   expect parse_command("hint") == :hint
   expect parse_command("recipe") == :recipe
   expect parse_command(each("next", "n")) == :next
   expect parse_command("Play 7") == :play(7)
-  expect parse_command("G a, w a") == :moves([:grind(0, 1), :water(0, 1)])
+  expect parse_command("G a, w a") == :on(:moves([:grind(0, 1), :water(0, 1)]))
 }
 
 test "a line with anything but moves beside its moves is misspelled" {
   expect parse_command(each("w b, nudge", "look, g a", "g a, stir, w a"))
-    == :misspelled(:unknown_verb)
+    == :on(:misspelled(:unknown_verb))
 }
 
 test "a comma is part of a bad number after play, unless it's joined to the word" {
   expect parse_command(each("play 1,000", "play 2, g a", "play , g a")) == :play(none)
-  expect parse_command(each("play, g a", "quit,", "quit ,")) == :misspelled(:unknown_verb)
+  expect parse_command(each("play, g a", "quit,", "quit ,")) == :on(:misspelled(:unknown_verb))
 }
 
 test "an undo or restart may go on with moves" {
-  moves = Sequel.moves([:grind(0, 1), :water(1, 2)])
+  moves = Chain.moves([:grind(0, 1), :water(1, 2)])
   expect parse_command(each("undo, g a, w b 2", "U ,G A,W B 2")) == :back_and_on(:undo(1), moves)
   expect parse_command(each("undo 3, g a, w b 2", "u 3,g a, w b 2"))
     == :back_and_on(:undo(3), moves)
@@ -46,9 +46,13 @@ test "an undo or restart may go on with moves" {
 
 test "an undo or restart is misplaced only after a comma" {
   late = each("undo", "U", "u 2", "undo 0", "Restart", "restart now")
-  expect parse_command("g a,{late}{each("", ", w b", ", stir")}") == :misspelled(:late_undo)
+  expect parse_command("g a,{late}{each("", ", w b", ", stir")}") == :on(:misspelled(:late_undo))
   expect parse_command(each("restart now", "restart 2, g a", "stir, undo", "g a, undone"))
-    == :misspelled(:unknown_verb)
+    == :on(:misspelled(:unknown_verb))
+}
+
+test "a line that should be only moves can't be another command" {
+  expect parse_moves(each("undo, w a", "restart", "look")) fails :unknown_verb
 }
 
 test "each misspelling" {
