@@ -1,19 +1,11 @@
 #!/usr/bin/env python3
 # Checks long games against Python's own fractions, and that each reply comes before the next line.
-import os, re, subprocess, sys
+import re, sys
 from fractions import Fraction
+from driver import play, read_recipe_lines, replies, start
 
 if hasattr(sys, "set_int_max_str_digits"):
     sys.set_int_max_str_digits(0)
-
-
-def play(lines):
-    done = subprocess.run(
-        [os.environ["PROGRAM"]], input="\n".join(lines), capture_output=True, encoding="utf-8", timeout=120
-    )
-    assert done.returncode == 0, done.stderr
-    return done.stdout
-
 
 # Pouring back and forth 20,000 times makes strengths of thousands of digits.
 rounds = 10_000
@@ -32,19 +24,16 @@ assert re.findall(r"strength ([\d/]+)", output) == [str(a), str(b)] * 2
 
 # Each printed recipe, typed back in, finishes its commission.
 numbers = [*range(1, 1001), 2**63 - 1]
-recipes = play(line for n in numbers for line in (f"play {n}", "recipe")).split("goes like this:\n\n")[1:]
-assert len(recipes) == len(numbers)
+recipes = replies([line for n in numbers for line in (f"play {n}", "recipe")])[1::2]
 lines = []
 for number, recipe in zip(numbers, recipes):
-    lines += [f"play {number}"] + [row.split(None, 2)[2] for row in recipe.splitlines()[:5]]
+    lines += [f"play {number}", *read_recipe_lines(recipe)]
 output = play(lines)
 assert output.count("It can't be done with less.") == len(numbers)
 assert "Dead end" not in output
 
 # A reply isn't held back while the program waits for more input.
-with subprocess.Popen(
-    ["timeout", "30", os.environ["PROGRAM"]], stdin=subprocess.PIPE, stdout=subprocess.PIPE, encoding="utf-8"
-) as game:
+with start(seconds=30) as game:
     game.stdin.write("water b\n")
     game.stdin.flush()
     assert any("1 of 3, clear water" in line for line in game.stdout)

@@ -1,23 +1,15 @@
 #!/usr/bin/env python3
 # Checks that each number still gives the puzzle that it gave when the game was first published.
 # If this fails, a change has altered puzzles that players know, so mend that and not the digests.
-import hashlib, os, re, subprocess
+import hashlib
+from driver import read_opening, replies
 
 
 def puzzles(numbers):
     """Returns each number's title, dishes, shades and ink, without the words around them."""
-    typed = "\n".join(f"play {number}" for number in numbers)
-    done = subprocess.run([os.environ["PROGRAM"]], input=typed, capture_output=True, encoding="utf-8", timeout=120)
-    assert done.returncode == 0, done.stderr
-    screens = done.stdout.split("Commission ")[2:]
-    assert len(screens) == len(numbers)
-    for screen in screens:
-        title = screen.splitlines()[0]
-        dishes = re.findall(r"0 of (\d+), empty", screen)
-        shades = re.findall(r"\d+/\d+", screen)
-        [ink] = re.findall(r"Inkstick +(\d+)", screen)
-        assert len(dishes) >= 2 and len(shades) == 5, screen
-        yield " ".join([title, *dishes, *shades, ink])
+    for reply in replies([f"play {number}" for number in numbers]):
+        title, sizes, shades, ink = read_opening(reply)
+        yield " ".join(map(str, [title, *sizes.values(), *shades.values(), ink]))
 
 
 for numbers, expected in [

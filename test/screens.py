@@ -1,18 +1,9 @@
 #!/usr/bin/env python3
 # Plays at random, and compares what's printed with a plain model in Python's own fractions. The
 # proofs stop at the values that the view is given, so this covers the way from there to the screen.
-import collections, os, random, re, subprocess
+import collections, random, re
 from fractions import Fraction
-
-
-def replies(lines):
-    """Returns the reply to each line. A misspelled line after each one marks where it ends."""
-    typed = "".join(f"{line}\nstir\n" for line in ["look", *lines])
-    done = subprocess.run([os.environ["PROGRAM"]], input=typed, capture_output=True, encoding="utf-8", timeout=120)
-    assert done.returncode == 0, done.stderr
-    found = re.split(r"I don't know that command\..*", done.stdout)[1:-1]
-    assert len(found) == len(lines)
-    return [reply.strip() for reply in found]
+from driver import read_opening, read_recipe, replies
 
 
 class Table:
@@ -143,13 +134,9 @@ def random_lines(rng, recipe):
 
 seen = collections.Counter()
 for number in range(1, 151):
-    opening, outline = replies([f"play {number}", "recipe"])
-    start = Table(
-        {letter: int(size) for letter, size in re.findall(r"Dish (\w).*0 of (\d+)", opening)},
-        {Fraction(shade): name for name, shade in re.findall(r"(\w+) (\d+/\d+)", opening)},
-        int(re.search(r"Inkstick +(\d+)", opening)[1]),
-    )
-    recipe = ", ".join(row.split(None, 2)[2] for row in outline.splitlines()[2:]).split(", ")
+    opened, outline = replies([f"play {number}", "recipe"])
+    opening, recipe = read_opening(opened), read_recipe(outline)
+    start = Table(opening.sizes, {Fraction(shade): part for part, shade in opening.shades.items()}, opening.ink)
     recipe_history = extended([start], recipe)
     assert recipe_history and not recipe_history[-1].wanted, f"recipe {number} doesn't work"
 

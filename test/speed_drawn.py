@@ -1,7 +1,8 @@
 #!/usr/bin/env python3
 # Checks that a nudge takes under two seconds, from drawn positions of the kind that takes longest.
-import os, random, subprocess
-from nudges import next_tables, open_commission
+import random
+from driver import read_opening, replies
+from nudge_model import first_table, next_tables
 from stopwatch import nudge
 
 
@@ -25,11 +26,11 @@ def drawn_moves(rng, start):
 
 
 drawn = 0
-with subprocess.Popen(["timeout", "600", os.environ["PROGRAM"]], stdin=subprocess.PIPE, stdout=subprocess.PIPE, encoding="utf-8") as game:
-    for number in range(1, 2001):
-        start = open_commission(game, number).start
-        if len(start.sizes) == 3:
-            (ready, _), moves = drawn_moves(random.Random(number), start)
-            assert nudge(number, ", ".join(moves)).startswith(("Aim for the ", "I see no short way"))
-            drawn += ready >= 2
+numbers = range(1, 2001)
+for number, reply in zip(numbers, replies([f"play {number}" for number in numbers])):
+    start = first_table(read_opening(reply))
+    if len(start.sizes) == 3:
+        (ready, _), moves = drawn_moves(random.Random(number), start)
+        assert nudge(number, ", ".join(moves)).startswith(("Aim for the ", "I see no short way"))
+        drawn += ready >= 2
 assert drawn >= 500, drawn
