@@ -5,6 +5,9 @@ import collections, random, re
 from fractions import Fraction
 from driver import read_opening, read_recipe, replies
 
+# How often each kind of reply has been checked.
+seen = collections.Counter()
+
 
 class Table:
     """A position, in which each dish is a list of its spoonfuls' strengths."""
@@ -74,6 +77,7 @@ class Table:
 
 
 def expected_status(history, recipe_history):
+    """A history is the table before the first move that stands, and after each one."""
     yours, recipe = history[-1], recipe_history[-1]
     if yours.wanted:
         return yours.lines()
@@ -132,61 +136,85 @@ def random_lines(rng, recipe):
         yield ", ".join([f"undo {count}", *recipe[-count:]])
 
 
-seen = collections.Counter()
-for number in range(1, 151):
+def after_retreat(history, retreat):
+    """Returns the history that an undo or restart leaves, and what it reports. If it's refused, the
+    history is None, and the report says why."""
+    if retreat == "restart":
+        return history[:1], "You start again."
+    count = int(retreat.removeprefix("undo") or 1)
+    if count >= len(history):
+        return None, "You haven't made that many moves." if history[1:] else "There's no move to take back."
+    return history[:-count], "You take back: " + ", ".join(table.last_move for table in history[-count:])
+
+
+def halves(line):
+    """Returns a line's undo or restart, or None, and its moves."""
+    first, *rest = line.split(", ")
+    return (first, rest) if first.startswith(("undo", "restart")) else (None, [first, *rest])
+
+
+def check_status(reply, history, recipe_history):
+    expected = expected_status(history, recipe_history)
+    assert shown_status(reply) == expected, f"expected: {expected}"
+    seen.update(re.findall(r"<- ready|inkstick is gone|shades need|more than the recipe\. \w+", reply))
+
+
+def check_strokes(reply, before, after):
+    painted = {f"{name} {shade}" for shade, name in before.wanted.items() if shade not in after.wanted}
+    assert sorted(re.findall(r"You paint the (.*)\.", reply)) == sorted(painted)
+
+
+def check_refusal(reply, table, has_retreat):
+    assert reply.startswith("You can't ")
+    assert reply.endswith("\nNothing was taken back.") == has_retreat
+    seen["back and refused"] += has_retreat
+    if miss := re.fullmatch(r"You can't paint (\w): \w is (\S+), which is (\S+) too (\w+) for the (.*)\.", reply):
+        strength = table.dishes[miss[1]][0]
+        shade = min(table.wanted, key=lambda shade: abs(shade - strength))
+        fault = "pale" if strength < shade else "dark"
+        nearest = f"{table.wanted[shade]} {shade}"
+        assert miss.groups()[1:] == (str(strength), str(abs(shade - strength)), fault, nearest)
+        seen["a near miss"] += 1
+
+
+def check_line(line, reply, history, recipe_history):
+    """Checks the reply to one line, and returns the history that the line leaves."""
+    retreat, moves = halves(line)
+    base, report = after_retreat(history, retreat) if retreat else (history, None)
+    if not base:
+        assert reply == report
+        seen["too few moves to go back"] += bool(moves)
+        return history
+
+    if not (longer := extended(base, moves)):
+        check_refusal(reply, base[-1], bool(retreat))
+        return history
+
+    if retreat and moves:
+        assert reply.startswith(f"{report}\n\n")
+        seen["back and on"] += 1
+    check_strokes(reply, base[-1], longer[-1])
+    check_status(reply, longer, recipe_history)
+    return longer
+
+
+def check_commission(number):
     opened, outline = replies([f"play {number}", "recipe"])
     opening, recipe = read_opening(opened), read_recipe(outline)
-    start = Table(opening.sizes, {Fraction(shade): part for part, shade in opening.shades.items()}, opening.ink)
-    recipe_history = extended([start], recipe)
+    history = [Table(opening.sizes, {Fraction(shade): part for part, shade in opening.shades.items()}, opening.ink)]
+    recipe_history = extended(history, recipe)
     assert recipe_history and not recipe_history[-1].wanted, f"recipe {number} doesn't work"
 
     lines = list(random_lines(random.Random(number), recipe))
-    history = [start]
     for line, reply in zip(lines, replies([f"play {number}", *lines])[1:]):
-        context = f"commission {number}, at {line!r}:\n{reply}"
-        moves, base, report = line.split(", "), history, ""
-        if len(moves) > 1 and moves[0] == "restart":
-            moves, base, report = moves[1:], [start], "You start again.\n\n"
-        elif len(moves) > 1 and moves[0].startswith("undo"):
-            count = int(moves[0].removeprefix("undo") or 1)
-            if count >= len(history):
-                excuse = "You haven't made that many moves." if history[1:] else "There's no move to take back."
-                assert reply == excuse, context
-                seen["too few moves to go back"] += 1
-                continue
-            taken_back = ", ".join(table.last_move for table in history[-count:])
-            moves, base, report = moves[1:], history[:-count], f"You take back: {taken_back}\n\n"
+        try:
+            history = check_line(line, reply, history, recipe_history)
+        except AssertionError as error:
+            raise AssertionError(f"commission {number}, at {line!r}:\n{reply}") from error
 
-        before = base[-1]
-        if line == "restart":
-            history = [start]
-        elif line == "undo" and len(history) == 1:
-            assert reply == "There's no move to take back.", context
-            continue
-        elif line == "undo":
-            history = history[:-1]
-        elif longer := extended(base, moves):
-            assert reply.startswith(report), context
-            seen["back and on"] += bool(report)
-            history = longer
-            painted = {f"{name} {shade}" for shade, name in before.wanted.items() if shade not in history[-1].wanted}
-            assert sorted(re.findall(r"You paint the (.*)\.", reply)) == sorted(painted), context
-        else:
-            assert reply.startswith("You can't "), context
-            assert reply.endswith("\nNothing was taken back.") == bool(report), context
-            seen["back and refused"] += bool(report)
-            if miss := re.fullmatch(r"You can't paint (\w): \w is (\S+), which is (\S+) too (\w+) for the (.*)\.", reply):
-                strength = before.dishes[miss[1]][0]
-                shade = min(before.wanted, key=lambda shade: abs(shade - strength))
-                fault = "pale" if strength < shade else "dark"
-                nearest = f"{before.wanted[shade]} {shade}"
-                assert miss.groups()[1:] == (str(strength), str(abs(shade - strength)), fault, nearest), context
-                seen["a near miss"] += 1
-            continue
 
-        expected = expected_status(history, recipe_history)
-        assert shown_status(reply) == expected, f"{context}\nexpected: {expected}"
-        seen.update(re.findall(r"<- ready|inkstick is gone|shades need|more than the recipe\. \w+", reply))
+for number in range(1, 151):
+    check_commission(number)
 
 # Each kind of reply came up often enough to count as tested.
 assert len(seen) == 9 and min(seen.values()) >= 50, seen
