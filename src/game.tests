@@ -237,52 +237,52 @@ test "a refused move is judged from after the undo or restart, and its line cost
 
 fn not_taken_back(advice: Str) -> Text { "{advice}\nNothing was taken back." }
 
-test "a misspelled move after an undo or restart costs nothing" {
-  var game = asked_once()
-  before = copy game
-  retreat = each("undo", "u 2", "restart")
-  for rest in ["stir", "w a, nudge", "look", "quit", "play 2"] {
-    expect game.say("{retreat}, {rest}") == not_taken_back(unknown)
-  }
-
-  for rest in ["undo", "restart, w a", "w a, u 2"] {
-    expect game.say("{retreat}, {rest}") == not_taken_back(put_it_first)
-  }
-
-  for rest in ["", " w a,"] {
-    expect game.say("{retreat},{rest}").starts_with("Put a move on each side of a comma")
-  }
-
-  expect game == before
-}
-
-test "a typo after an undo or restart says that nothing was taken back" {
+test "a missing dish or too large an amount after an undo or restart is a refusal, not a typo" {
   var game = Game(1)
   _ = game.say("g a, w a, paint a")
-  expect game.say("restart, watr a") == not_taken_back(unknown)
   expect game.say("restart, water Z") == not_taken_back("You can't water Z: there's no dish Z.")
-  expect game.say("undo 2, water")
-    == not_taken_back("Name a dish, and perhaps how many spoonfuls, as in: water A 2")
-  expect game.say("u, w a x")
-    == not_taken_back("An amount is a few whole spoonfuls, as in: water A 2")
   expect game.say("undo 2, grind a 9")
     == not_taken_back("You can't grind A 9: A has room for only 1 spoonful.")
   expect game.say("undo 3").starts_with("You take back: grind A, water A, paint A\n")
 }
 
-test "so does any other misspelling there, and one after a restart when no move stands" {
+// What may follow the comma, and the advice that it gets.
+const typos: List<(Str, Str)> = [
+  ("stir", unknown),
+  ("watr a", unknown),
+  ("w a, nudge", unknown),
+  ("look", unknown),
+  ("hint", unknown),
+  ("quit", unknown),
+  ("play 2", unknown),
+  ("undo", put_it_first),
+  ("restart, w a", put_it_first),
+  ("w a, u 2", put_it_first),
+  ("w b, restart", put_it_first),
+  ("", "Put a move on each side of a comma, as in: grind A, water A"),
+  ("w a,", "Put a move on each side of a comma, as in: grind A, water A"),
+  ("water", "Name a dish, and perhaps how many spoonfuls, as in: water A 2"),
+  ("w a x", "An amount is a few whole spoonfuls, as in: water A 2"),
+  ("w a 9, pour a", "Name two dishes, and perhaps how many spoonfuls, as in: pour A B 2"),
+]
+
+test "a typo after an undo or restart changes nothing, and says that nothing was taken back" {
+  var game = Game(1)
+  _ = game.say(each("g a, w a", "g a, w a, paint a", "g b, w b, paint b"))
+  if each(false, true) { _ = game.say("nudge") }
+
+  before = copy game
+  retreat = each("undo", "u", "undo 2", "u 2", "restart")
+  for (typo, advice) in typos {
+    expect game.say("{retreat}, {typo}".trim()) == not_taken_back(advice)
+    expect game == before
+  }
+}
+
+test "when no move stands, a typo after a restart still says that nothing was taken back" {
   var game = Game(1)
   expect game.say("restart, watr a") == not_taken_back(unknown)
   expect game.say("undo, watr a") == "There's no move to take back."
-
-  _ = game.say("g a, w a")
-  expect game.say("undo,")
-    == not_taken_back("Put a move on each side of a comma, as in: grind A, water A")
-  expect game.say("undo, w b, restart") == not_taken_back(put_it_first)
-  expect game.say("restart, hint") == not_taken_back(unknown)
-  expect game.say("undo, w a 9, pour a")
-    == not_taken_back("Name two dishes, and perhaps how many spoonfuls, as in: pour A B 2")
-  expect game.say("undo 2").starts_with("You take back: grind A, water A\n")
 }
 
 test "a typo gets just its advice unless it follows an undo or restart that could be done" {
