@@ -32,16 +32,18 @@ None.
 ### Painting
 - Ink is spent in whole spoonfuls, water is free and never runs out, and the shades may be painted
   in any order.
-- A finished painting takes no more moves until it's undone or restarted, which the same line may do.
+- A finished painting takes no more moves until it's undone or restarted, which the same line may
+  do.
 - Play may go on after a warning of a dead end.
 
 ### Going back
 - Undo takes back moves, not lines, and lists them in the order that they were made.
-- The number after `undo` has to be one whole number from 1 up, in digits alone.
+- The number after `undo` has to be one whole number from 1 up, in digits alone. It's refused if
+  fewer moves than that stand.
 - When an undo or restart goes on with moves, the reply is "You take back: ..." or "You start
   again.", a blank line, and the moves' reply.
-- `restart`, `next`, `play` and `quit` drop the painting without asking, and can't be undone. Nothing
-  is saved between runs.
+- `restart`, `next`, `play` and `quit` drop the painting without asking, and can't be undone.
+  Nothing is saved between runs.
 
 ### Hints and nudges
 - Hints follow the recipe from clean dishes, not from the player's position. They cost nothing.
@@ -61,4 +63,4 @@ None.
 ### Commissions
 - An invented recipe may not use the fewest moves.
 - Two numbers may have the same dishes and shades.
-- A number for which no puzzle can be invented gets the hand-picked one with the same picture.
+- If 1,000 drafts invent no puzzle for a number, it gets the hand-picked one with the same picture.

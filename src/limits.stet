@@ -1,14 +1,13 @@
 // What every commission keeps within, and what counts on each limit. Read this before you add a
 // page to the book, or a set of dishes to the inventor. A nudge's search is sized by these, and
-// raising any of them gives it far more to try, so run test/speed.py if you do.
+// raising any of them gives it far more to try, so time the nudges again if you do.
 import ./fraction { Fraction }
 import ./studio { Spoons }
 
 // A tray has a place for each dish, and with three it fits in 16 bytes.
 pub const max_dishes = 3
 
-// The spoonfuls that a dish may hold. A repertoire's shares are fine enough for blends of this
-// many.
+// The most spoonfuls that a dish may hold. A repertoire's shares are made fine enough for that.
 pub const max_capacity = 5
 
 // The capacity of each dish. A page or a set of dishes that goes beyond this stops the build.

@@ -7,8 +7,8 @@ fn play(arguments: Str, input: Str) -> CommandResult {
   result
 }
 
-// A transcript begins with a command line, such as "$ ink 1". Each line that begins with ">" is
-// typed, and the rest is all that the game prints.
+// A transcript begins with a command line, such as "$ tmp/main 1". Each line that begins with ">"
+// is typed, and the rest is all that the game prints.
 fn expect_transcript(transcript: Str) {
   lines = transcript.lines()
   var typed = "", printed = ""
@@ -20,7 +20,7 @@ fn expect_transcript(transcript: Str) {
     }
   }
 
-  expect play(lines[0].trim_prefix("$ ink "), typed) == CommandResult { stdout: printed }
+  expect play(lines[0].trim_prefix("$ tmp/main "), typed) == CommandResult { stdout: printed }
 }
 
 const sittings = embed "sittings/"
@@ -28,6 +28,15 @@ const sittings = embed "sittings/"
 test "each sitting in src/sittings plays just as it's written" with scenarios {
   (_, transcript) = sittings[each(0..sittings.size)]
   expect_transcript(transcript.utf8() else panic("a transcript is text"))
+}
+
+const readme: Str = embed "../README.md"
+
+test "the example in README.md plays just as it's shown" with scenarios {
+  (_, some(rest)) = readme.cut_text("```text\n") else panic("there's no example")
+  (example, _) = rest.cut_text("```")
+  expect example.contains("It can't be done with less.")
+  expect_transcript("{example}\n")
 }
 
 test "a commission can be played to its end" with scenarios {

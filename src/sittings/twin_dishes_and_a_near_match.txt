@@ -1,4 +1,4 @@
-$ ink 10
+$ tmp/main 10
 FIVE SHADES OF INK
 Mix five exact grays from black ink and clear water. The inkstick is nearly
 gone, so let one shade's leftovers start the next. Type help for the moves.
