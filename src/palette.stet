@@ -6,7 +6,7 @@ import ./limits { max_parts }
 import ./tray { Mixer }
 
 // An exact strength, by its number in a palette.
-pub type Tone = distinct u32
+pub type Tone = u32
 
 pub const water: Tone = 0
 pub const black: Tone = 1
@@ -69,7 +69,7 @@ pub fn Palette.new(strengths: [Fraction], capacity: Int, depth: Size) -> Palette
 }
 
 pub fn Palette.tone_of(edit self, strength: Fraction) -> Tone {
-  @tone_with(divide_exactly(@grains_in(black).mul(strength.numerator), strength.denominator))
+  @tone_with(divide_exactly(@grains.key_at(black).mul(strength.numerator), strength.denominator))
 }
 
 pub Palette is Mixer<Tone> {
@@ -82,21 +82,19 @@ pub Palette is Mixer<Tone> {
     blend = Blend { first, first_spoons, second, second_spoons }
     if @blends.get(blend) is some(known) { return known }
 
-    from_first = @grains_in(first).mul_int(first_spoons)
-    total = from_first.add(@grains_in(second).mul_int(second_spoons))
+    from_first = @grains.key_at(first).mul_int(first_spoons)
+    total = from_first.add(@grains.key_at(second).mul_int(second_spoons))
     tone = @tone_with(divide_exactly(total, Integer.from_int(first_spoons + second_spoons)))
     @blends[blend] = tone
     tone
   }
 }
 
-pub fn Palette.darkness(self, tone: Tone) -> Darkness { @darknesses[Int(tone)] }
+pub fn Palette.darkness(self, tone: Tone) -> Darkness { @darknesses[tone] }
 
 // Has a bit for each small prime that divides a tone's grains, and is larger than any dish. No
 // blend divides by such a prime, so if all that goes into a blend has its bit, so does the blend.
-pub fn Palette.lasting_factors(self, tone: Tone) -> u8 { @factors[Int(tone)] }
-
-fn Palette.grains_in(self, tone: Tone) -> read Integer { @grains.key_at(Int(tone)) }
+pub fn Palette.lasting_factors(self, tone: Tone) -> u8 { @factors[tone] }
 
 fn Palette.factors_of(self, grains: Integer) -> u8 {
   var bits: u8 = 0
@@ -112,7 +110,7 @@ fn Palette.tone_with(edit self, take grains: Integer) -> Tone {
   if @grains.position(grains) is some(known) { return Tone(known) }
 
   steps = 1 << 24
-  share = grains.mul_int(steps).div_rem_floor(@grains_in(black))
+  share = grains.mul_int(steps).div_rem_floor(@grains.key_at(black))
   @darknesses.push(
     F32(share?.quotient.to_int() else panic("a strength is from 0 to 1")) / F32(steps)
   )

@@ -27,7 +27,7 @@ const lanes = 16
 data Formula { of_black: i32, of_dish: [i32; max_dishes] }
 
 // A formula, by its position in a repertoire's lists.
-pub type FormulaId = distinct u32
+pub type FormulaId = u32
 
 const all_water: FormulaId = 0
 const all_black: FormulaId = 1
@@ -126,7 +126,7 @@ fn Repertoire.new(
         if not outcomes.add((painted, leaves)) { continue }
 
         stages.grow_to(mixer.formulas.size, [])
-        stages[Int(painted)].push(Stage { ..stage, rank: u16(outcomes.size) })
+        stages[painted].push(Stage { ..stage, rank: u16(outcomes.size) })
       } else if seen.add(leaves) {
         begun.push(stage)
       }
@@ -187,7 +187,7 @@ fn FormulaMixer.new() -> FormulaMixer {
 }
 
 fn FormulaMixer.all_from(edit self, dish: Size) -> FormulaId {
-  var formula = copy @formulas.key_at(Int(all_water))
+  var formula = copy @formulas.key_at(all_water)
   formula.of_dish[dish] = all_shares
   @id_of(formula)
 }
@@ -217,7 +217,7 @@ FormulaMixer is Mixer<FormulaId> {
   ) -> FormulaId {
     if first_spoons == 0 or first == second { return second }
 
-    (a, b) = (@formulas.key_at(Int(first)), @formulas.key_at(Int(second)))
+    (a, b) = (@formulas.key_at(first), @formulas.key_at(second))
     var blend = Formula { ..a, of_black: mean(a.of_black, first_spoons, b.of_black, second_spoons) }
     for dish in 0..max_dishes {
       blend.of_dish[dish] = mean(a.of_dish[dish], first_spoons, b.of_dish[dish], second_spoons)

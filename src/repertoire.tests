@@ -83,7 +83,7 @@ test "a stage's formulas tell what its moves make" (picks: [u8; 3], ink: u8) {
       bench.expect_darkness(made[at], painted)
       expect stage.leaves.spoons == leaves.spoons and stage.leaves.ink_left == leaves.ink_left
       for dish, tone in leaves.mixtures {
-        bench.expect_darkness(made[Int(stage.leaves.mixtures[dish])], tone)
+        bench.expect_darkness(made[stage.leaves.mixtures[dish]], tone)
       }
     }
   }

@@ -154,7 +154,7 @@ simd fn Search.follow(edit self, lead: Lead) {
     if (stroke & unpainted) == 0 { continue }
 
     for stage in repertoire.stages[formula] {
-      sketch = Sketch(stage.leaves, unpainted & ~stroke, left => (made[Int(left)], near[Int(left)]))
+      sketch = Sketch(stage.leaves, unpainted & ~stroke, left => (made[left], near[left]))
       estimate = path.estimate_after(stage, sketch)
       if estimate == lead.estimate {
         if not @may_finish(sketch) { continue }

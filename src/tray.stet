@@ -10,7 +10,8 @@ pub trait Mixer<Mixture> {
   blend(edit self, first: Mixture, first_spoons: u8, second: Mixture, second_spoons: u8) -> Mixture
 }
 
-// An empty dish's mixture is water. This fits in 16 bytes, which makes it quick to hash.
+// An empty dish's mixture is water. This fits in 16 bytes, which makes it quick to hash, so long as
+// a mixture's name is a plain u32. With distinct types for them, easy nudges took a third longer.
 pub data Tray<Mixture> { mixtures: [Mixture; max_dishes], spoons: [u8; max_dishes], ink_left: u8 }
 
 // These are the studio's rules again. Returns none if the move would be refused, except that any
