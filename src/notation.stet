@@ -34,19 +34,15 @@ pub type Command =
   | on(Chain)  // Any line that's no other command is a misspelled chain.
   | back_and_on(Retreat, Chain)
 
+// The functions that this calls are given text in lower case.
 pub fn parse_command(line: Str) -> Command {
   lowered = line.lower_ascii()
-  match lowered.words().list() {
-    ["quit" | "q" | "exit"] => :quit
-    ["help" | "?"] => :help
-    [] | ["look" | "l"] => :look
-    ["nudge"] => :nudge
-    ["hint"] => :hint
-    ["recipe"] => :recipe
-    ["next" | "n"] => :next
-    ["play", number] => :play(number.to_int())
-    ["play", ..] => :play(none)
-    else => parse_halves(lowered)
+  (first, rest) = lowered.cut(',')
+  found = parse_retreat(first) catch misspelling { return :on(:misspelled(misspelling)) }
+  match (found, rest) {
+    (some(retreat), some(chain)) => :back_and_on(retreat, parse_chain(chain))
+    (some(retreat), none) => :back(retreat)
+    (none, _) => parse_lone_command(lowered) else :on(parse_chain(lowered))
   }
 }
 
@@ -59,12 +55,20 @@ pub fn parse_moves(line: Str) -> List<Move> {
   }
 }
 
-// Reads a retreat, a chain or both. From here on, all text is in lower case.
-fn parse_halves(line: Str) -> Command {
-  (first, rest) = line.cut(',')
-  found = parse_retreat(first) catch misspelling { return :on(:misspelled(misspelling)) }
-  retreat = found else return :on(parse_chain(line))
-  if rest is some(chain) { :back_and_on(retreat, parse_chain(chain)) } else { :back(retreat) }
+// Reads one of the commands that never share a line, or returns none.
+fn parse_lone_command(line: Str) -> Command? {
+  match line.words().list() {
+    ["quit" | "q" | "exit"] => :quit
+    ["help" | "?"] => :help
+    [] | ["look" | "l"] => :look
+    ["nudge"] => :nudge
+    ["hint"] => :hint
+    ["recipe"] => :recipe
+    ["next" | "n"] => :next
+    ["play", number] => :play(number.to_int())
+    ["play", ..] => :play(none)
+    else => none
+  }
 }
 
 // Returns none if this doesn't begin with the word for an undo or a restart.

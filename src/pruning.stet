@@ -7,7 +7,7 @@
 part of search
 
 // Judges a path by the sketch of where it ends, before anything is worked out exactly. Returns
-// false only if no short way could finish from there. The quickest checks come first.
+// false only if no short way could finish from there.
 inline fn Search.may_finish(self, sketch: Sketch) -> Bool {
   @may_cover(sketch) and @may_paint(sketch) and @may_reach(sketch) and @may_share(sketch)
 }
