@@ -1,6 +1,5 @@
 // Lists all that can be done up to the next stroke. That depends only on how full the dishes are
 // and on the ink, so one list serves for whatever strengths they hold.
-import arrays
 import ./limits { max_capacity, max_dishes, max_ink }
 import ./notation
 import ./palette { Darkness, rounding }
@@ -156,7 +155,11 @@ pub simd fn Repertoire.darknesses(self, held: [Darkness; max_dishes]) -> List<Da
 // Returns false only if no stage makes this shade of dishes with these darknesses.
 pub simd fn Repertoire.may_make(self, shade: Darkness, held: [Darkness; max_dishes]) -> Bool {
   size = @of_black.size
-  of_dish = arrays.map(@of_dish, shares => shares[..size])
+
+  // Cutting each list to size here keeps the tests of its bounds out of the loop.
+  var of_dish = [@of_black[..size]; max_dishes]
+  for dish in 0..max_dishes { of_dish[dish] = @of_dish[dish][..size] }
+
   var nearest = [Darkness(1); lanes], at: Size = 0
   while at + lanes <= size {
     for lane in 0..lanes {
