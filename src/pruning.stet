@@ -100,7 +100,7 @@ fn Search.may_paint(self, sketch: Sketch) -> Bool {
 //
 // Mixing a shade brings a paler spoonful up to it. The best that one can do is to start as the
 // darkest of those, and to meet each darker one in turn, one to one and palest first.
-fn Search.may_reach(self, sketch: Sketch) -> Bool {
+inline fn Search.may_reach(self, sketch: Sketch) -> Bool {
   var dishes = [0; max_dishes]
   for dish in 0..max_dishes { dishes[dish] = dish }
   dishes.sort_by(dish => sketch.darknesses[dish])
